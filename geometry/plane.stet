@@ -1,0 +1,45 @@
+// Points and edges, and the exact test of which side of an edge a point is on.
+
+import math
+import vectors { Vec2 }
+
+// Lengths get squared, and the square of one much larger than this would overflow an F64.
+pub const max_magnitude = 1e150
+
+pub type Point = Vec2<F64>
+
+pub data Edge { start: Point, end: Point }
+
+// What happens when a ray is cast to the right from a point.
+pub type RayHit = misses | crosses | starts_on_edge
+
+// An edge counts as holding its lower end and not its upper one, so a ray that passes through a
+// vertex crosses the ring there once, and one that grazes a vertex crosses it twice or not at all.
+pub fn Edge.spans_level(self, y: F64) -> Bool { (@start.y > y) != (@end.y > y) }
+
+pub fn Edge.hit_by_ray(self, from: Point) -> RayHit {
+  if from.y < @start.y and from.y < @end.y { return :misses }
+  if from.y > @start.y and from.y > @end.y { return :misses }
+  if from.x > @start.x and from.x > @end.x { return :misses }
+  if from.x < @start.x and from.x < @end.x {
+    return if @spans_level(from.y) { :crosses } else { :misses }
+  }
+
+  side = @side_of(from)
+  if side == 0.0 { return :starts_on_edge }
+  is_ahead = (side > 0.0) == (@end.y > @start.y)
+  if is_ahead and @spans_level(from.y) { :crosses } else { :misses }
+}
+
+// Returns a number that's positive if the point is left of the edge's line, and negative if it's
+// right of it. The sign is never wrong, but it's 0 for a point too near for an F64 to say how near.
+fn Edge.side_of(self, point: Point) -> F64 {
+  (a, b) = (@start, @end)
+  first = (a.x - point.x) * (b.y - point.y)
+  second = (a.y - point.y) * (b.x - point.x)
+  worst_error = 4.0 * F64.epsilon() * (first.abs() + second.abs()) + F64.smallest_normal()
+  if (first - second).abs() > worst_error { return first - second }
+
+  // The same product multiplied out, so that no subtraction has to round.
+  math.exact_dot([a.x, -a.y, b.x, -b.y, point.x, -point.y], [b.y, b.x, point.y, point.x, a.y, a.x])
+}

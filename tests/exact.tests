@@ -1,0 +1,69 @@
+// A slow model of the geometry in whole numbers of any size, so that nothing in it rounds. It calls
+// none of the package's code.
+
+import big { Integer }
+import ../geometry/plane { Point }
+import ../geometry/polygon { Polygon }
+
+// The number digits * 2^exponent. Every finite F64 is one.
+data Number { digits: Integer, exponent: Int }
+
+fn exactly(x: F64) -> Number {
+  (fraction, exponent) = x.frexp()
+  digits = Integer.from_float(fraction.ldexp(53)) else panic("the number isn't finite")
+  Number { digits, exponent: exponent - 53 }
+}
+
+fn Number.plus(self, other: Number) -> Number {
+  exponent = min(@exponent, other.exponent)
+  digits = @digits.shl(@exponent - exponent).add(other.digits.shl(other.exponent - exponent))
+  Number { digits, exponent }
+}
+
+fn Number.minus(self, other: Number) -> Number {
+  @plus(Number { ..other, digits: other.digits.neg() })
+}
+
+fn Number.times(self, other: Number) -> Number {
+  Number { digits: @digits.mul(other.digits), exponent: @exponent + other.exponent }
+}
+
+fn Number.sign(self) -> Int { @digits.sign() }
+
+data Vector { x: Number, y: Number }
+
+fn between(from: Point, to: Point) -> Vector {
+  Vector { x: exactly(to.x).minus(exactly(from.x)), y: exactly(to.y).minus(exactly(from.y)) }
+}
+
+fn Vector.cross(self, other: Vector) -> Number { @x.times(other.y).minus(@y.times(other.x)) }
+fn Vector.dot(self, other: Vector) -> Number { @x.times(other.x).plus(@y.times(other.y)) }
+
+fn sides(ring: [Point]) -> List<(Point, Point)> {
+  List.filled_by(ring.size, i => (ring[i], ring[(i + 1) % ring.size]))
+}
+
+pub fn all_sides(polygon: Polygon) -> List<(Point, Point)> {
+  sides(polygon.outline) + polygon.holes.flat_map(hole => sides(hole))
+}
+
+fn is_on_side(point: Point, a: Point, b: Point) -> Bool {
+  (to_a, to_b) = (between(point, a), between(point, b))
+  to_a.cross(to_b).sign() == 0 and to_a.dot(to_b).sign() <= 0
+}
+
+// Counts the sides that pass above the point.
+fn encloses(ring: [Point], point: Point) -> Bool {
+  above = sides(ring).count(((a, b)) => {
+    (left, right) = if a.x < b.x { (a, b) } else { (b, a) }
+    left.x <= point.x < right.x and between(left, right).cross(between(left, point)).sign() < 0
+  })
+
+  above % 2 == 1
+}
+
+pub fn is_strictly_inside(polygon: Polygon, point: Point) -> Bool {
+  encloses(polygon.outline, point)
+    and not polygon.holes.any(hole => encloses(hole, point))
+    and not all_sides(polygon).any(((a, b)) => is_on_side(point, a, b))
+}

@@ -1,0 +1,38 @@
+// Polygons for the tests to share.
+
+import random
+import vectors { vec2 }
+import ../geometry/plane { Point }
+import ../geometry/polygon { Polygon }
+
+pub fn ring(pairs: [(F64, F64)]) -> List<Point> { pairs.map(((x, y)) => vec2(x, y)) }
+
+pub fn rectangle(left: F64, bottom: F64, right: F64, top: F64) -> List<Point> {
+  ring([(left, bottom), (right, bottom), (right, top), (left, top)])
+}
+
+// A polygon on a small grid, so that edges often overlap, cross and pass through vertices, and
+// holes often overlap and stick out. It may have no inside at all.
+pub fn tangle(edit rng: random.Rng, max_vertices: Size = 8) -> Polygon {
+  outline = grid_ring(edit rng, rng.between(3, max_vertices))
+  var holes = List<List<Point>>()
+  for _ in 0..rng.below(4) { holes.push(grid_ring(edit rng, rng.below(6))) }
+  Polygon { outline, holes }
+}
+
+fn grid_ring(edit rng: random.Rng, size: Size) -> List<Point> {
+  List.filled_by(size, _ => vec2(F64(rng.below(9)), F64(rng.below(9))))
+}
+
+// A point in or near a tangle, which is often on one of its edges or level with a vertex.
+pub fn grid_point(edit rng: random.Rng) -> Point {
+  vec2(F64(rng.below(21)) / 2.0 - 1.0, F64(rng.below(21)) / 2.0 - 1.0)
+}
+
+// Scales a polygon about the origin, and then adds the offset to every coordinate.
+pub fn moved(polygon: Polygon, scale: F64, offset: F64) -> Polygon {
+  Polygon {
+    outline: polygon.outline.map(point => point * scale + vec2(offset, offset)),
+    holes: polygon.holes.map(hole => hole.map(point => point * scale + vec2(offset, offset))),
+  }
+}
