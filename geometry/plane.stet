@@ -1,4 +1,4 @@
-// Points and edges, and the exact test of which side of an edge a point is on.
+// Points, edges and rectangles, and the exact test of which side of an edge a point is on.
 
 import math
 import vectors { Vec2 }
@@ -9,6 +9,16 @@ pub const max_magnitude = 1e150
 pub type Point = Vec2<F64>
 
 pub data Edge { start: Point, end: Point }
+
+// A rectangle whose sides are parallel to the axes. It includes its border.
+pub data Rect { low: Point, high: Point }
+
+pub fn Edge.bounds(self) -> Rect { Rect { low: @start.min(@end), high: @start.max(@end) } }
+
+// How far the point is outside the rectangle, along each axis.
+pub fn Rect.gap_to(self, point: Point) -> Point {
+  (@low - point).max(point - @high).max(Vec2.zero())
+}
 
 // What happens when a ray is cast to the right from a point.
 pub type RayHit = misses | crosses | starts_on_edge

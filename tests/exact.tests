@@ -67,3 +67,33 @@ pub fn is_strictly_inside(polygon: Polygon, point: Point) -> Bool {
     and not polygon.holes.any(hole => encloses(hole, point))
     and not all_sides(polygon).any(((a, b)) => is_on_side(point, a, b))
 }
+
+// Whether a circle of this radius stops short of the side from a to b, or at most touches it.
+pub fn circle_clears(center: Point, radius: F64, a: Point, b: Point) -> Bool {
+  (to_a, to_b, along) = (between(center, a), between(center, b), between(a, b))
+  squared = exactly(radius).times(exactly(radius))
+  if to_a.dot(along).sign() >= 0 { return to_a.dot(to_a).minus(squared).sign() >= 0 }
+  if to_b.dot(along).sign() <= 0 { return to_b.dot(to_b).minus(squared).sign() >= 0 }
+  area = to_a.cross(to_b)
+  area.times(area).minus(squared.times(along.dot(along))).sign() >= 0
+}
+
+// The same for a box. It's clear if both ends are beyond one of its sides, or if all of its corners
+// are on one side of the line.
+pub fn box_clears(center: Point, width: F64, height: F64, a: Point, b: Point) -> Bool {
+  (to_a, to_b, along) = (between(center, a), between(center, b), between(a, b))
+  reach = Vector { x: exactly(width).times(exactly(0.5)), y: exactly(height).times(exactly(0.5)) }
+  if are_beyond(to_a.x, to_b.x, reach.x) or are_beyond(to_a.y, to_b.y, reach.y) { return true }
+
+  turns = [(-1.0, -1.0), (-1.0, 1.0), (1.0, -1.0), (1.0, 1.0)].map(((x, y)) => {
+    corner = Vector { x: reach.x.times(exactly(x)), y: reach.y.times(exactly(y)) }
+    along.cross(corner).minus(along.cross(to_a)).sign()
+  })
+
+  a != b and (turns.all(turn => turn >= 0) or turns.all(turn => turn <= 0))
+}
+
+fn are_beyond(a: Number, b: Number, reach: Number) -> Bool {
+  (a.minus(reach).sign() >= 0 and b.minus(reach).sign() >= 0)
+    or (a.plus(reach).sign() <= 0 and b.plus(reach).sign() <= 0)
+}

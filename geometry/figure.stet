@@ -1,0 +1,64 @@
+// The figure that has to fit, which decides how distance is measured. The distance from a point to
+// anything is the size of the largest figure around the point that doesn't overlap it. A circle's
+// size is its radius, and a box's is half of its longer side.
+
+import vectors { vec2 }
+import ./plane { Edge, Point, Rect }
+
+// Anything shorter than this loses its precision when it's squared.
+const negligible_length = 1e-150
+
+// A box holds its width and height, scaled so that the longer one is 1.
+pub type Figure = circle | box(Point)
+
+// The width and height of the figure when it has this size.
+pub fn Figure.extent(self, size: F64) -> Point {
+  match self {
+    :circle => vec2(size, size) * 2.0
+    :box(sides) => sides * size * 2.0
+  }
+}
+
+// How many times as long as it's wide the figure is.
+pub fn Figure.elongation(self) -> F64 {
+  match self {
+    :circle => 1.0
+    :box(sides) => 1.0 / min(sides.x, sides.y)
+  }
+}
+
+// The size that the figure needs, to reach this far from its center.
+pub inline fn Figure.length_of(self, offset: Point) -> F64 {
+  match self {
+    :circle => offset.length()
+    :box(sides) => max(offset.x.abs() / sides.x, offset.y.abs() / sides.y)
+  }
+}
+
+pub inline fn Figure.distance_to_rect(self, point: Point, rect: Rect) -> F64 {
+  @length_of(rect.gap_to(point))
+}
+
+pub inline fn Figure.distance_to_edge(self, point: Point, edge: Edge) -> F64 {
+  (along, offset) = (edge.end - edge.start, point - edge.start)
+  match self {
+    :circle => {
+      progress = offset.dot(along)
+      if progress <= 0.0 { return offset.length() }
+      if progress >= along.length_squared() { return (point - edge.end).length() }
+      (offset - along * (progress / along.length_squared())).length()
+    }
+    :box(sides) => {
+      // A growing box meets the edge once it has reached both the edge's bounds and its line.
+      to_bounds = @distance_to_rect(point, edge.bounds())
+      if along.max_abs_component() < negligible_length { return to_bounds }
+      max(to_bounds, offset.cross(along).abs() / along.perpendicular().abs().dot(sides))
+    }
+  }
+}
+
+// More than rounding can add to or take from a distance, when all the points are in a square whose
+// side is `span`. Only differences of coordinates are used, so it's the same far from the origin.
+pub fn Figure.rounding_error(self, span: F64) -> F64 {
+  (16.0 * F64.epsilon() * span + 2.0 * negligible_length) * @elongation()
+}
