@@ -15,6 +15,28 @@ pub data Rect { low: Point, high: Point }
 
 pub fn Edge.bounds(self) -> Rect { Rect { low: @start.min(@end), high: @start.max(@end) } }
 
+// It touches nothing, is infinitely far from every point, and adds nothing to a union.
+pub fn Rect.empty() -> Rect {
+  far = Point { x: F64.infinity(), y: F64.infinity() }
+  Rect { low: far, high: -far }
+}
+
+pub fn Rect.union(self, other: Rect) -> Rect {
+  Rect { low: @low.min(other.low), high: @high.max(other.high) }
+}
+
+pub fn Rect.touches(self, other: Rect) -> Bool {
+  @low.y <= other.high.y
+    and other.low.y <= @high.y
+    and @low.x <= other.high.x
+    and other.low.x <= @high.x
+}
+
+pub fn Rect.center(self) -> Point { (@low + @high) / 2.0 }
+
+// The length of the longer side.
+pub fn Rect.span(self) -> F64 { (@high - @low).max_abs_component() }
+
 // How far the point is outside the rectangle, along each axis.
 pub fn Rect.gap_to(self, point: Point) -> Point {
   (@low - point).max(point - @high).max(Vec2.zero())

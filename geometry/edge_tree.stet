@@ -1,0 +1,158 @@
+// An index of a polygon's edges, so that a question about one point only reads a few of them.
+
+import ./figure { Figure }
+import ./plane { Edge, Point, Rect }
+import ./polygon { Polygon, edge_from }
+
+const edges_per_run = 8
+
+// The outline is ring 0, and the holes follow it.
+pub const outline_ring = 0
+
+pub type EdgeTree {
+  edges: List<Edge>,
+  runs: List<Run>,
+  // A binary tree. Node 1 is the root, node n's children are 2n and 2n + 1, and the leaves are the
+  // second half of the list.
+  nodes: List<Rect>,
+}
+
+// A few edges that follow each other round one ring, and so lie close together.
+data Run { ring: Size, first: Size, end: Size, bounds: Rect }
+
+pub data Nearest { edge: Edge, distance: F64 }
+
+pub fn EdgeTree.new(polygon: Polygon) -> EdgeTree {
+  require not polygon.outline.is_empty()
+
+  var edges = List<Edge>(), runs = List<Run>()
+  edges.reserve(polygon.outline.size + polygon.holes.sum(hole => hole.size))
+  add_ring(edit edges, edit runs, outline_ring, polygon.outline)
+  for index, hole in polygon.holes { add_ring(edit edges, edit runs, index + 1, hole) }
+
+  // An outline's runs are already in an order that keeps neighbors together, but holes needn't be.
+  if not polygon.holes.is_empty() { runs = in_curve_order(runs) }
+  nodes = build_nodes(runs)
+  EdgeTree { edges, runs, nodes }
+}
+
+fn add_ring(edit edges: List<Edge>, edit runs: List<Run>, ring: Size, points: [Point]) {
+  for start in 0..points.size by edges_per_run {
+    first = edges.size
+    var bounds = Rect.empty()
+    for vertex in start..min(start + edges_per_run, points.size) {
+      edge = edge_from(points, vertex)
+      edges.push(edge)
+      bounds = bounds.union(edge.bounds())
+    }
+
+    runs.push(Run { ring, first, end: edges.size, bounds })
+  }
+}
+
+fn in_curve_order(runs: [Run]) -> List<Run> {
+  var all = Rect.empty()
+  for run in runs { all = all.union(run.bounds) }
+
+  var keyed = runs.map(run => (hilbert_position((run.bounds.center() - all.low) / all.span()), run))
+  keyed.sort_by_int(((position, _)) => position)
+  keyed.map(((_, run)) => run)
+}
+
+// How far along a Hilbert curve through the unit square the point is.
+fn hilbert_position(point: Point) -> Int {
+  last = 0xffff
+  var x = (point.x * F64(last)).to_int_clamped(0, last)
+  var y = (point.y * F64(last)).to_int_clamped(0, last)
+  var position = 0
+  for bit in reverse 0..16 {
+    (right, up) = ((x >> bit) & 1, (y >> bit) & 1)
+    position = position * 4 + ((3 * right) ^ up)
+    if up == 0 {
+      (x, y) = if right == 1 { (last - y, last - x) } else { (y, x) }
+    }
+  }
+
+  position
+}
+
+// The leaves are padded to a power of two with empty rectangles, which no question ever enters.
+fn build_nodes(runs: [Run]) -> List<Rect> {
+  var leaves = 1
+  while leaves < runs.size { leaves *= 2 }
+
+  var nodes = List.filled(2 * leaves, Rect.empty())
+  for index, run in runs { nodes[leaves + index] = run.bounds }
+  for node in reverse 1..leaves { nodes[node] = nodes[2 * node].union(nodes[2 * node + 1]) }
+  nodes
+}
+
+fn EdgeTree.run_at(self, node: Size) -> Run? { @runs.get(node - @nodes.size / 2) }
+
+// The bounds of all the rings, including any hole that sticks out of the outline.
+pub fn EdgeTree.bounds(self) -> Rect { @nodes[1] }
+
+pub fn EdgeTree.nearest(self, point: Point, figure: Figure) -> Nearest {
+  var best = Nearest { edge: @edges[0], distance: figure.distance_to_edge(point, @edges[0]) }
+  @find_nearer(1, point, figure, edit best)
+  best
+}
+
+fn EdgeTree.find_nearer(self, node: Size, point: Point, figure: Figure, edit best: Nearest) {
+  if @run_at(node) is some(run) {
+    for edge in @edges[run.first..run.end] {
+      distance = figure.distance_to_edge(point, edge)
+      if distance < best.distance { best = Nearest { edge, distance } }
+    }
+
+    return
+  }
+
+  // The nearer child goes first, since what it finds often rules out the other.
+  left = figure.distance_to_rect(point, @nodes[2 * node])
+  right = figure.distance_to_rect(point, @nodes[2 * node + 1])
+  (nearer, near, far) = if right < left { (1, right, left) } else { (0, left, right) }
+  if near < best.distance { @find_nearer(2 * node + nearer, point, figure, edit best) }
+  if far < best.distance {
+    @find_nearer(2 * node + 1 - nearer, point, figure, edit best)
+  }
+}
+
+// Calls visit with a ring and one of its edges, for at least the edges that touch the area.
+pub fn EdgeTree.each_near(self, area: Rect, visit: fn(Size, Edge)) {
+  var node = 1
+  loop {
+    if @nodes[node].touches(area) {
+      run = @run_at(node) else {
+        node *= 2
+        continue
+      }
+
+      for edge in @edges[run.first..run.end] { visit(run.ring, edge) }
+    }
+
+    // Climb out of the subtrees that are finished, and go on to the next one.
+    while node % 2 == 1 { node /= 2 }
+    if node == 0 { return }
+    node += 1
+  }
+}
+
+// Gives the same answer as the polygon's own `contains`.
+pub fn EdgeTree.contains(self, point: Point) -> Bool {
+  ray = Rect { low: point, high: Point { x: F64.max_value(), y: point.y } }
+  var is_on_edge = false, is_in_outline = false, holes_crossed = List<Size>()
+  @each_near(ray, (ring, edge) => {
+    match edge.hit_by_ray(point) {
+      :misses => {}
+      :starts_on_edge => is_on_edge = true
+      :crosses if ring == outline_ring => is_in_outline = not is_in_outline
+      :crosses if holes_crossed.last() == ring => _ = holes_crossed.pop()
+      :crosses => holes_crossed.push(ring)
+    }
+  })
+
+  if is_on_edge or not is_in_outline { return false }
+  holes_crossed.sort()
+  holes_crossed.chunks(2).all(pair => pair.size == 2 and pair[0] == pair[1])
+}

@@ -1,0 +1,55 @@
+import random
+import vectors { vec2 }
+import ../tests/exact
+import ../tests/samples
+
+// Some have many vertices, so that the tree has several levels.
+fn any_polygon(edit rng: random.Rng) -> Polygon {
+  samples.tangle(edit rng, max_vertices: if rng.chance(0.5) { 8 } else { 100 })
+}
+
+test "the tree and the polygon agree on what's inside" (seed: u32) {
+  var rng = random.new(seed)
+  polygon = any_polygon(edit rng)
+  tree = EdgeTree.new(polygon)
+  for _ in 0..100 {
+    point = samples.grid_point(edit rng)
+    expect tree.contains(point) == polygon.contains(point)
+  }
+}
+
+test "the tree finds as near an edge as trying them all does" (seed: u32) {
+  var rng = random.new(seed)
+  polygon = any_polygon(edit rng)
+  tree = EdgeTree.new(polygon)
+  figure = each(Figure.circle, :box(vec2(1.0, 0.25)))
+  edges = exact.all_sides(polygon).map(((start, end)) => Edge { start, end })
+  for _ in 0..20 {
+    point = samples.grid_point(edit rng)
+    nearest = tree.nearest(point, figure)
+    expect edges.has(nearest.edge)
+    expect nearest.distance == figure.distance_to_edge(point, nearest.edge)
+    least = nearest.distance - figure.rounding_error(10) / 2.0
+    expect edges.all(edge => figure.distance_to_edge(point, edge) >= least)
+  }
+}
+
+test "holes that come in no order are still indexed by where they are" {
+  var holes = List.filled_by(1024, i => {
+    (x, y) = (F64(i % 32 * 2 + 1), F64(i / 32 * 2 + 1))
+    samples.rectangle(x, y, x + 1.0, y + 1.0)
+  })
+
+  var rng = random.new(1)
+  rng.shuffle(edit holes)
+  tree = EdgeTree.new(Polygon { outline: samples.rectangle(0, 0, 65, 65), holes })
+
+  // Sixteen neighbors in the list span about 8 units. Sixteen at random would span nearly 64.
+  expect tree.nodes[128..192].sum(node => node.span()) / 64.0 < 12.0
+}
+
+test "a polygon that's all one point can be indexed" {
+  point = vec2(2.0, 2.0)
+  tree = EdgeTree.new(Polygon { outline: [point], holes: [[], [point]] })
+  expect not tree.contains(point) and tree.nearest(vec2(5.0, 6.0), :circle).distance == 5.0
+}
