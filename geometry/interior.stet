@@ -1,0 +1,109 @@
+// Finds some point inside a polygon, so that a search has an anchor before it examines any square.
+//
+// It scans along a level line, and tries the middle of the widest stretch that's inside. The line
+// through the middle of the polygon nearly always has one. If it doesn't, the polygon is cut into
+// bands at its vertices, and again wherever two edges cross. Each piece of such a band is a
+// trapezoid, so the line through the band's middle meets them all.
+
+import vectors { vec2 }
+import ./edge_tree { EdgeTree, outline_ring }
+import ./figure { Figure }
+import ./plane { Edge, Point, Rect }
+
+// Where an edge meets the line that's being scanned.
+data Crossing { x: F64, ring: Size, edge: Edge }
+
+data Band { bottom: F64, top: F64 }
+
+fn Band.middle(self) -> F64 { (@bottom + @top) / 2.0 }
+fn is_taller(a: Band, b: Band) -> Bool { a.top - a.bottom > b.top - b.bottom }
+
+// Returns none if the polygon has no inside, or only one that's so thin that rounding hides it.
+pub fn find_point(tree: EdgeTree) -> Point? {
+  claim if result is some(point) { tree.contains(point) }
+
+  level = tree.bounds().center().y
+  point_on_line(tree, scan(tree, level), level) else find_point_in_bands(tree)
+}
+
+fn find_point_in_bands(tree: EdgeTree) -> Point? {
+  noise = Figure.circle.rounding_error(tree.bounds().span())
+  var bands = Heap.of(bands_between_vertices(tree), is_taller)
+  while bands.pop(is_taller) is some(band) {
+    crossings = scan(tree, band.middle())
+    if point_on_line(tree, crossings, band.middle()) is some(point) { return point }
+
+    // If any edges cross within the band, then two that are neighbors on this line do.
+    var cuts = List<F64>()
+    for i in 1..crossings.size {
+      if meeting_level(crossings[i - 1].edge, crossings[i].edge, band, noise) is some(y) {
+        cuts.push(y)
+      }
+    }
+
+    if cuts.is_empty() { continue }
+    for part in bands_between(cuts + [band.bottom, band.top]) { bands.push(part, is_taller) }
+  }
+
+  none
+}
+
+fn bands_between_vertices(tree: EdgeTree) -> List<Band> {
+  var levels = List<F64>()
+  tree.each_near(tree.bounds(), (_, edge) => levels.push(edge.start.y))
+  bands_between(levels)
+}
+
+fn bands_between(take levels: List<F64>) -> List<Band> {
+  levels.sort_by(y => y)
+  var bands = List<Band>()
+  for i in 1..levels.size {
+    if levels[i - 1] < levels[i] { bands.push(Band { bottom: levels[i - 1], top: levels[i] }) }
+  }
+
+  bands
+}
+
+// Returns the level at which two edges cross within a band. Edges that stay within the noise of
+// each other at either end don't count, or a ring that doubles back on itself would be cut without
+// end.
+fn meeting_level(a: Edge, b: Edge, band: Band, noise: F64) -> F64? {
+  below = x_at(a, band.bottom) - x_at(b, band.bottom)
+  above = x_at(a, band.top) - x_at(b, band.top)
+  if min(below, above) >= -noise or max(below, above) <= noise { return none }
+  y = band.bottom + (band.top - band.bottom) * (below / (below - above))
+  if band.bottom < y < band.top { y } else { none }
+}
+
+fn x_at(edge: Edge, y: F64) -> F64 {
+  along = edge.end - edge.start
+  edge.start.x + along.x * ((y - edge.start.y) / along.y)
+}
+
+// Returns the crossings of a level line, from left to right.
+fn scan(tree: EdgeTree, y: F64) -> List<Crossing> {
+  line = Rect { low: vec2(tree.bounds().low.x, y), high: vec2(tree.bounds().high.x, y) }
+  var crossings = List<Crossing>()
+  tree.each_near(line, (ring, edge) => {
+    if edge.spans_level(y) { crossings.push(Crossing { x: x_at(edge, y), ring, edge }) }
+  })
+
+  crossings.sort_by(crossing => crossing.x)
+  crossings
+}
+
+fn point_on_line(tree: EdgeTree, crossings: [Crossing], y: F64) -> Point? {
+  var entered = Set<Size>(), widest = 0.0, middle: Point? = none
+  for i in 1..crossings.size {
+    (left, right) = (crossings[i - 1], crossings[i])
+    if entered.has(left.ring) { _ = entered.swap_remove(left.ring) } else { entered.add(left.ring) }
+    if entered.size == 1 and entered.has(outline_ring) and right.x - left.x > widest {
+      widest = right.x - left.x
+      middle = vec2((left.x + right.x) / 2.0, y)
+    }
+  }
+
+  // The crossings were rounded, and the line may run along an edge, so the exact test decides.
+  point = try middle
+  if tree.contains(point) { point } else { none }
+}

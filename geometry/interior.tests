@@ -1,0 +1,59 @@
+import random
+import ./polygon { Polygon }
+import ../tests/exact
+import ../tests/samples { rectangle, ring }
+
+fn point_in(polygon: Polygon) -> Point? { find_point(EdgeTree.new(polygon)) }
+
+fn finds_inside(polygon: Polygon) -> Bool {
+  point_in(polygon) is some(point) and exact.is_strictly_inside(polygon, point)
+}
+
+test "a frame's point is in the middle of its wider side" {
+  frame = Polygon { outline: rectangle(0, 0, 10, 10), holes: [rectangle(1, 1, 6, 9)] }
+  expect point_in(frame) == vec2(8.0, 5.0)
+}
+
+test "a point is found when the middle line only meets a vertex or runs along an edge" {
+  expect finds_inside(Polygon { outline: ring([(0, 0), (4, 4), (0, 4), (4, 0)]) })
+  expect finds_inside(Polygon { outline: ring([(0, 0), (2, 0), (2, 1), (0, 1), (0, 2)]) })
+}
+
+// The chink is a diamond around (5, 1), far from the middle of the one band that the vertices make.
+test "a point is found when holes leave only a chink between their crossing edges" {
+  holes: List<List<Point>> = [
+    ring([(3.9, 0), (13.9, 10), (-20, 10), (-20, 0)]),
+    ring([(4.1, 0), (14.1, 10), (30, 10), (30, 0)]),
+    ring([(5.9, 0), (-4.1, 10), (-20, 10), (-20, 0)]),
+    ring([(6.1, 0), (-3.9, 10), (30, 10), (30, 0)]),
+  ]
+
+  expect finds_inside(Polygon { outline: rectangle(0, 0, 10, 10), holes })
+}
+
+test "a sliver that's a trillion times as long as it's wide has a point" {
+  expect finds_inside(Polygon { outline: ring([(0, 0), (1, 1), (1, 1.0 + 1e-12)]) })
+}
+
+test "there's no point in a polygon that has no inside" {
+  square = rectangle(0, 0, 4, 4)
+  expect point_in(Polygon { outline: ring([(1, 1)]) }) is none
+  expect point_in(Polygon { outline: ring([(0, 0), (3, 3), (1, 1)]) }) is none
+  expect point_in(Polygon { outline: square + square }) is none
+  expect point_in(Polygon { outline: square, holes: [square] }) is none
+  expect point_in(Polygon { outline: square, holes: [rectangle(-1, -1, 5, 5)] }) is none
+}
+
+test "a point is found in every tangle that has one" (seed: u32) {
+  var rng = random.new(seed)
+  for _ in 0..20 {
+    polygon = samples.tangle(edit rng)
+    if point_in(polygon) is some(point) {
+      expect exact.is_strictly_inside(polygon, point)
+    } else {
+      for _ in 0..2000 {
+        expect not polygon.contains(vec2(rng.float(), rng.float()) * 8.0)
+      }
+    }
+  }
+}
