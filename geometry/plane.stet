@@ -25,6 +25,12 @@ pub fn Rect.union(self, other: Rect) -> Rect {
   Rect { low: @low.min(other.low), high: @high.max(other.high) }
 }
 
+pub fn Rect.around(points: [Point]) -> Rect {
+  var bounds = Rect.empty()
+  for point in points { bounds = bounds.union(Rect { low: point, high: point }) }
+  bounds
+}
+
 pub fn Rect.touches(self, other: Rect) -> Bool {
   @low.y <= other.high.y
     and other.low.y <= @high.y
@@ -36,6 +42,17 @@ pub fn Rect.center(self) -> Point { (@low + @high) / 2.0 }
 
 // The length of the longer side.
 pub fn Rect.span(self) -> F64 { (@high - @low).max_abs_component() }
+
+// Neighbors share the very same coordinates, so rounding leaves no crack between them.
+pub fn Rect.quarters(self) -> [Rect; 4] {
+  middle = @center()
+  [
+    Rect { low: @low, high: middle },
+    Rect { low: Point { x: middle.x, y: @low.y }, high: Point { x: @high.x, y: middle.y } },
+    Rect { low: Point { x: @low.x, y: middle.y }, high: Point { x: middle.x, y: @high.y } },
+    Rect { low: middle, high: @high },
+  ]
+}
 
 // How far the point is outside the rectangle, along each axis.
 pub fn Rect.gap_to(self, point: Point) -> Point {

@@ -2,6 +2,7 @@
 // none of the package's code.
 
 import big { Integer }
+import ../geometry/figure { Figure }
 import ../geometry/plane { Point }
 import ../geometry/polygon { Polygon }
 
@@ -96,4 +97,14 @@ pub fn box_clears(center: Point, width: F64, height: F64, a: Point, b: Point) ->
 fn are_beyond(a: Number, b: Number, reach: Number) -> Bool {
   (a.minus(reach).sign() >= 0 and b.minus(reach).sign() >= 0)
     or (a.plus(reach).sign() <= 0 and b.plus(reach).sign() <= 0)
+}
+
+// Whether a figure of this size fits around the point. It may touch the edges.
+pub fn fits(polygon: Polygon, figure: Figure, size: F64, center: Point) -> Bool {
+  is_strictly_inside(polygon, center) and all_sides(polygon).all(((a, b)) => {
+    match figure {
+      :circle => circle_clears(center, size, a, b)
+      :box(shape) => box_clears(center, 2.0 * size * shape.x, 2.0 * size * shape.y, a, b)
+    }
+  })
 }

@@ -2,6 +2,7 @@
 
 import random
 import vectors { vec2 }
+import ../geometry/figure { Figure }
 import ../geometry/plane { Point }
 import ../geometry/polygon { Polygon }
 
@@ -35,4 +36,9 @@ pub fn moved(polygon: Polygon, scale: F64, offset: F64) -> Polygon {
     outline: polygon.outline.map(point => point * scale + vec2(offset, offset)),
     holes: polygon.holes.map(hole => hole.map(point => point * scale + vec2(offset, offset))),
   }
+}
+
+pub fn any_figure(edit rng: random.Rng) -> Figure {
+  boxes = [vec2(1.0, 1.0), vec2(1.0, 0.3), vec2(0.5, 1.0), vec2(1.0, 0.02)]
+  if rng.chance(0.5) { :circle } else { :box(boxes[rng.below(4)]) }
 }

@@ -1,0 +1,59 @@
+import random
+import ../tests/exact
+import ../tests/samples { rectangle, ring }
+
+fn region_of(polygon: Polygon, figure: Figure) -> Region {
+  Region.of([polygon], 0, figure) else panic("the polygon has an inside")
+}
+
+test "a polygon with no inside has no region" {
+  outline = ring([(0, 0), (1, 1), (2, 2)])[..each(0..=3)]
+  expect Region.of([Polygon { outline }], 0, :circle) is none
+}
+
+test "a polygon's bounds limit what fits in it" {
+  polygon = Polygon { outline: rectangle(0, 0, 10, 4) }
+  expect region_of(polygon, :circle).cover() == Rect { low: vec2(0.0, 0.0), high: vec2(10.0, 10.0) }
+  expect region_of(polygon, :circle).ceiling().is_near(2.0, 1e-12)
+  expect region_of(polygon, :box(vec2(1.0, 0.5))).ceiling().is_near(4.0, 1e-12)
+  expect region_of(polygon, :box(vec2(1.0, 0.1))).ceiling().is_near(5.0, 1e-12)
+}
+
+test "a square that's clear of the polygon can hold nothing, even for a long box" {
+  region = region_of(Polygon { outline: rectangle(0, 0, 4, 10) }, :box(vec2(1.0, 0.01)))
+  finding = region.examine(Rect { low: vec2(5.0, 5.0), high: vec2(6.0, 6.0) })
+  expect finding.ceiling < 0.0 and finding.candidate is none
+}
+
+// It goes down one path of ever smaller squares. Their corners are the likeliest to break a
+// ceiling.
+test "candidates fit, and no point in a square beats its ceiling" (seed: u32) {
+  var rng = random.new(seed)
+  polygon = samples.tangle(edit rng)
+  figure = samples.any_figure(edit rng)
+  region = Region.of([polygon], 0, figure) else return
+  first = region.first_candidate()
+  expect exact.fits(polygon, figure, first.clearance, first.anchor)
+
+  var square = region.cover()
+  for _ in 0..6 {
+    finding = region.examine(square)
+    if finding.candidate is some(found) {
+      expect exact.fits(polygon, figure, found.clearance, found.anchor)
+    }
+
+    ceiling = max(min(finding.ceiling, region.ceiling()), 0.0)
+    for across in [
+      vec2(0.0, 0.0),
+      vec2(0.0, 1.0),
+      vec2(1.0, 0.0),
+      vec2(1.0, 1.0),
+      vec2(rng.float(), rng.float()),
+    ] {
+      point = square.low + (square.high - square.low) * across
+      expect not exact.fits(polygon, figure, ceiling, point)
+    }
+
+    square = square.quarters()[rng.below(4)]
+  }
+}
