@@ -1,0 +1,58 @@
+// What a search knows so far: the best candidate, and the squares that might still beat it. This is
+// the only module that can discard a square.
+
+import ../geometry/plane { Rect }
+import ./region { Candidate }
+
+// `region` is a position in the search's list of regions.
+pub data Square { region: Size, bounds: Rect, ceiling: F64 }
+
+pub type Frontier {
+  pub readonly tolerance: F64,
+  pub readonly best: Candidate,
+  open: Heap<Square>,
+  // The highest ceiling among the discarded squares.
+  discarded_ceiling: F64,
+}
+
+fn is_more_promising(a: Square, b: Square) -> Bool { a.ceiling > b.ceiling }
+
+pub fn Frontier.new(first: Candidate, tolerance: F64) -> Frontier {
+  Frontier { tolerance, best: first, open: Heap(), discarded_ceiling: first.clearance }
+}
+
+// On a tie, the earlier candidate stays.
+pub fn Frontier.offer(edit self, candidate: Candidate) {
+  if candidate.clearance > @best.clearance { @best = candidate }
+}
+
+// By how much a square with this ceiling could beat the best.
+pub fn Frontier.lead_of(self, ceiling: F64) -> F64 { ceiling - @best.clearance }
+
+// Keeps the square for later, or discards it if it can't beat the best by more than the tolerance.
+pub fn Frontier.add(edit self, square: Square) {
+  if @lead_of(square.ceiling) <= @tolerance {
+    @discarded_ceiling = max(@discarded_ceiling, square.ceiling)
+  } else {
+    @open.push(square, is_more_promising)
+  }
+}
+
+// Returns none once no square can beat the best by more than the tolerance.
+pub fn Frontier.most_promising(self) -> Square? {
+  square = try @open.peek()
+  if @lead_of(square.ceiling) <= @tolerance { none } else { square }
+}
+
+// Replaces the most promising square with its parts.
+pub fn Frontier.split(edit self, parts: [Square]) {
+  _ = @open.pop(is_more_promising)
+  for part in parts { @add(part) }
+}
+
+// By how much a point in any square, open or discarded, could beat the best.
+pub fn Frontier.gap(self) -> F64 {
+  var ceiling = max(@discarded_ceiling, @best.clearance)
+  if @open.peek() is some(square) { ceiling = max(ceiling, square.ceiling) }
+  @lead_of(ceiling)
+}

@@ -1,0 +1,63 @@
+// The search itself, which keeps splitting the most promising square.
+
+import ./frontier { Frontier, Square }
+import ./region { Candidate, Region }
+
+// Why a search stopped.
+pub type Ending =
+  // No other spot is better by more than the tolerance.
+  | within_tolerance
+  // Splitting a square takes four from the budget, and fewer than that were left.
+  | out_of_budget
+  // The tolerance is finer than F64s can resolve for this shape, and the gap is down to rounding.
+  | out_of_precision
+
+pub data Outcome { best: Candidate, gap: F64, squares_examined: Size, ending: Ending }
+
+pub fn run(regions: [Region], tolerance: F64, budget: Int) -> Outcome {
+  require not regions.is_empty(), tolerance >= 0.0, budget >= 0
+
+  var frontier = cover(regions, tolerance), squares_examined = 0, ending = Ending.within_tolerance
+  while frontier.most_promising() is some(square) {
+    region = regions[square.region]
+    if frontier.lead_of(square.ceiling) <= region.resolution() {
+      ending = :out_of_precision
+      break
+    }
+
+    if budget - squares_examined < 4 {
+      ending = :out_of_budget
+      break
+    }
+
+    split(edit frontier, region, square)
+    squares_examined += 4
+  }
+
+  Outcome { best: frontier.best, gap: frontier.gap(), squares_examined, ending }
+}
+
+// Starts with one candidate and one square for each region. Those squares aren't examined, since
+// their ceilings come from the regions' bounds.
+fn cover(regions: [Region], tolerance: F64) -> Frontier {
+  var frontier = Frontier.new(regions[0].first_candidate(), tolerance)
+  for region in regions[1..] { frontier.offer(region.first_candidate()) }
+  for index, region in regions {
+    frontier.add(Square { region: index, bounds: region.cover(), ceiling: region.ceiling() })
+  }
+
+  frontier
+}
+
+fn split(edit frontier: Frontier, region: Region, square: Square) {
+  var parts = [square; 4]
+  for index, bounds in square.bounds.quarters() {
+    finding = region.examine(bounds)
+    if finding.candidate is some(candidate) { frontier.offer(candidate) }
+
+    // A part can't hold more than the whole, so more work never widens the gap.
+    parts[index] = Square { ..square, bounds, ceiling: min(finding.ceiling, square.ceiling) }
+  }
+
+  frontier.split(parts)
+}
