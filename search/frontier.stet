@@ -7,15 +7,23 @@ import ./region { Candidate }
 // `region` is a position in the search's list of regions.
 pub data Square { region: Size, bounds: Rect, ceiling: F64 }
 
+data Entry { square: Square, arrival: Int }
+
 pub type Frontier {
   pub readonly tolerance: F64,
   pub readonly best: Candidate,
-  open: Heap<Square>,
+  open: Heap<Entry>,
+  arrivals: Int = 0,
   // The highest ceiling among the discarded squares.
   discarded_ceiling: F64,
 }
 
-fn is_more_promising(a: Square, b: Square) -> Bool { a.ceiling > b.ceiling }
+// Ties are common, since parts can inherit their ceiling. The older square goes first, or the
+// budget could drain into one corner while larger squares wait.
+fn is_more_promising(a: Entry, b: Entry) -> Bool {
+  a.square.ceiling > b.square.ceiling
+    or (a.square.ceiling == b.square.ceiling and a.arrival < b.arrival)
+}
 
 pub fn Frontier.new(first: Candidate, tolerance: F64) -> Frontier {
   Frontier { tolerance, best: first, open: Heap(), discarded_ceiling: first.clearance }
@@ -34,13 +42,14 @@ pub fn Frontier.add(edit self, square: Square) {
   if @lead_of(square.ceiling) <= @tolerance {
     @discarded_ceiling = max(@discarded_ceiling, square.ceiling)
   } else {
-    @open.push(square, is_more_promising)
+    @open.push(Entry { square, arrival: @arrivals }, is_more_promising)
+    @arrivals += 1
   }
 }
 
 // Returns none once no square can beat the best by more than the tolerance.
 pub fn Frontier.most_promising(self) -> Square? {
-  square = try @open.peek()
+  square = (try @open.peek()).square
   if @lead_of(square.ceiling) <= @tolerance { none } else { square }
 }
 
@@ -53,6 +62,6 @@ pub fn Frontier.split(edit self, parts: [Square]) {
 // By how much a point in any square, open or discarded, could beat the best.
 pub fn Frontier.gap(self) -> F64 {
   var ceiling = max(@discarded_ceiling, @best.clearance)
-  if @open.peek() is some(square) { ceiling = max(ceiling, square.ceiling) }
+  if @open.peek() is some(entry) { ceiling = max(ceiling, entry.square.ceiling) }
   @lead_of(ceiling)
 }

@@ -26,3 +26,12 @@ test "the highest ceiling comes first, until a better candidate catches up with 
   frontier.offer(candidate(2))
   expect frontier.most_promising() is none and frontier.gap() == 0.25
 }
+
+test "squares with the same ceiling come out oldest first" {
+  var frontier = Frontier.new(candidate(1), 0)
+  for region in 0..9 { frontier.add(Square { ..square(2), region }) }
+  for region in 0..9 {
+    expect frontier.most_promising()?.region == region
+    frontier.split([Square { ..square(2), region: 99 }])
+  }
+}

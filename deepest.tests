@@ -1,0 +1,139 @@
+import random
+import ./tests/exact
+import ./tests/samples { rectangle, ring }
+
+fn frame() -> Polygon {
+  Polygon { outline: rectangle(0, 0, 10, 10), holes: [rectangle(1, 1, 9, 9)] }
+}
+
+// A wide, low arm along the bottom, and a tall one up the left.
+fn letter_l() -> Polygon {
+  Polygon { outline: ring([(0, 0), (20, 0), (20, 2), (3, 2), (3, 12), (0, 12)]) }
+}
+
+fn has_clearance(spot: Spot, best: F64) -> Bool {
+  spot.ending == :within_tolerance and spot.clearance <= best <= spot.clearance + spot.gap
+}
+
+test "a frame's deepest point is in a corner" {
+  spot = largest_circle([frame()], 1e-3, 1_000_000)
+  expect has_clearance(spot, 2.0 - F64(2).sqrt())
+  expect spot.width == 2.0 * spot.clearance and spot.height == spot.width
+}
+
+test "a wide box goes in the wide arm, and a tall one in the tall arm" {
+  wide = largest_box([letter_l()], 8, 1, 1e-2, 1_000_000)
+  expect has_clearance(wide, 8) and wide.anchor.y < 2.0 and wide.width == 8.0 * wide.height
+  tall = largest_box([letter_l()], 1, 2, 1e-2, 1_000_000)
+  expect has_clearance(tall, 3) and tall.anchor.x < 3.0 and tall.height == 2.0 * tall.width
+}
+
+test "the best of several polygons is chosen, and those with no inside are passed over" {
+  island = Polygon { outline: ring([(2, 2), (6, 2), (2, 5)]) }
+  spot = largest_circle([Polygon { outline: [] }, frame(), island], 1e-6, 1_000_000)
+  expect has_clearance(spot, 1) and spot.polygon == 2
+}
+
+test "a hole of one point keeps the circle away" {
+  pinned = Polygon { outline: rectangle(0, 0, 2, 2), holes: [[vec2(1.0, 1.0)]] }
+  expect has_clearance(largest_circle([pinned], 1e-6, 10_000), 2.0 - F64(2).sqrt())
+}
+
+test "a ring may be closed or open, and run either way" {
+  open = ring([(0, 0), (4, 0), (0, 3)])
+  outline = each(open.reversed(), open + [open[0]])
+  expect has_clearance(largest_circle([Polygon { outline }], 1e-9, 10_000), 1)
+}
+
+test "any tolerance and no budget still give an anchor inside" {
+  spot = largest_circle([frame()], each(0.0, 1.0, F64.infinity()), 0)
+  expect spot.squares_examined == 0 and spot.anchor == vec2(0.5, 5.0)
+}
+
+test "bad settings are refused" {
+  expect largest_circle([frame()], each(-1.0, F64.nan()), 9) fails :bad_tolerance
+  expect largest_circle([frame()], 1, each(-1, Int.min_value())) fails :bad_budget
+}
+
+test "bad proportions are refused" {
+  side = each(0.0, -1.0, F64.nan(), F64.infinity(), 1e151, 1e-151)
+  expect largest_box([frame()], side, 1, 1, 9) fails :bad_proportions
+  expect largest_box([frame()], 1, side, 1, 9) fails :bad_proportions
+  expect largest_box([frame()], -1, -1, 1, 9) fails :bad_proportions
+}
+
+test "a bad point is refused, with its place" {
+  bad = each(F64.nan(), F64.infinity(), -1.1e150)
+  var shape = [frame(), frame()]
+  shape[1].holes[0][2].y = bad
+  expect largest_circle(shape, 1, 9) fails :bad_point(Vertex { polygon: 1, hole: 0, index: 2 })
+  shape[0].outline[3].x = bad
+  expect largest_circle(shape, 1, 9) fails :bad_point(Vertex { polygon: 0, hole: none, index: 3 })
+}
+
+expect "{Problem.bad_point(Vertex { polygon: 1, hole: 0, index: 2 })}"
+  == "point 2 of hole 0 of polygon 1 has a coordinate that isn't a number from -1e+150 to 1e+150"
+
+test "a shape with no inside is refused" {
+  expect largest_circle([], 1, 9) fails :no_interior
+  expect largest_circle([Polygon { outline: rectangle(0, 0, 5, 0) }], 1, 9) fails :no_interior
+}
+
+// Checks all the rules for one call, with exact arithmetic. Its rivals are points at random, and
+// the anchor of a longer search.
+fn check_rules(
+  shape: [Polygon],
+  figure: Figure,
+  tolerance: F64,
+  budget: Int,
+  edit rng: random.Rng,
+) {
+  spot = find_spot(shape, figure, tolerance, budget) catch :no_interior {
+    expect shape.all(polygon => Region.of([polygon], 0, figure) is none)
+    return
+  }
+
+  expect exact.fits(shape[spot.polygon], figure, spot.clearance, spot.anchor)
+  expect spot.squares_examined <= budget
+  expect spot.gap >= 0.0 and (spot.gap <= tolerance) == (spot.ending == :within_tolerance)
+
+  longer = find_spot(shape, figure, 0, budget + 400)
+  expect longer.clearance >= spot.clearance and longer.gap <= spot.gap
+  expect not exact.fits(shape[longer.polygon], figure, spot.clearance + spot.gap, longer.anchor)
+  for polygon in shape {
+    bounds = plane.Rect.around(polygon.outline)
+    for _ in 0..8 {
+      rival = bounds.low + (bounds.high - bounds.low) * vec2(rng.float(), rng.float())
+      expect not exact.fits(polygon, figure, spot.clearance + spot.gap, rival)
+    }
+  }
+}
+
+fn check_tangles(seed: u32, budget: Int) {
+  var rng = random.new(seed)
+  shape = List.filled_by(rng.between(1, 3), _ => samples.tangle(edit rng))
+  tolerance = [0.0, 1e-6, 0.01, 0.5][rng.below(4)]
+  check_rules(shape, samples.any_figure(edit rng), tolerance, budget, edit rng)
+}
+
+test "the rules hold for tangled shapes, at any budget" (seed: u32, budget: u8) {
+  check_tangles(seed, budget)
+}
+
+test "a longer search is no worse when many squares tie" { check_tangles(131075, 40) }
+
+test "the rules hold at the ends of F64's range and precision" (seed: u32) {
+  var rng = random.new(seed)
+  placings = [
+    (1.2e149, 0.0),
+    (1.2e149, -1e150),
+    (1e-140, 0.0),
+    (1e-155, 0.0),
+    (1e-7, 5e6),
+    (1.0, 4e15),
+  ]
+  (scale, offset) = placings[rng.below(placings.size)]
+  shape = [samples.moved(samples.tangle(edit rng), scale, offset)]
+  figures = [samples.any_figure(edit rng), :box(vec2(1.0, 1e-9)), :box(vec2(1e-150, 1.0))]
+  check_rules(shape, figures[rng.below(3)], scale / 1000.0, 200, edit rng)
+}
