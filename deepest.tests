@@ -56,14 +56,14 @@ test "bad settings are refused" {
 }
 
 test "bad proportions are refused" {
-  side = each(0.0, -1.0, F64.nan(), F64.infinity(), 1e151, 1e-151)
+  side = each(0.0, -1.0, F64.nan(), F64.infinity(), 1e101, 1e-101)
   expect largest_box([frame()], side, 1, 1, 9) fails :bad_proportions
   expect largest_box([frame()], 1, side, 1, 9) fails :bad_proportions
   expect largest_box([frame()], -1, -1, 1, 9) fails :bad_proportions
 }
 
 test "a bad point is refused, with its place" {
-  bad = each(F64.nan(), F64.infinity(), -1.1e150)
+  bad = each(F64.nan(), F64.infinity(), -1.1e100)
   var shape = [frame(), frame()]
   shape[1].holes[0][2].y = bad
   expect largest_circle(shape, 1, 9) fails :bad_point(Vertex { polygon: 1, hole: 0, index: 2 })
@@ -72,7 +72,7 @@ test "a bad point is refused, with its place" {
 }
 
 expect "{Problem.bad_point(Vertex { polygon: 1, hole: 0, index: 2 })}"
-  == "point 2 of hole 0 of polygon 1 has a coordinate that isn't a number from -1e+150 to 1e+150"
+  == "point 2 of hole 0 of polygon 1 has a coordinate that isn't a number from -1e+100 to 1e+100"
 
 test "a shape with no inside is refused" {
   expect largest_circle([], 1, 9) fails :no_interior
@@ -125,8 +125,8 @@ test "a longer search is no worse when many squares tie" { check_tangles(131075,
 test "the rules hold at the ends of F64's range and precision" (seed: u32) {
   var rng = random.new(seed)
   placings = [
-    (1.2e149, 0.0),
-    (1.2e149, -1e150),
+    (1.2e99, 0.0),
+    (1.2e99, -1e100),
     (1e-140, 0.0),
     (1e-155, 0.0),
     (1e-7, 5e6),
@@ -134,6 +134,6 @@ test "the rules hold at the ends of F64's range and precision" (seed: u32) {
   ]
   (scale, offset) = placings[rng.below(placings.size)]
   shape = [samples.moved(samples.tangle(edit rng), scale, offset)]
-  figures = [samples.any_figure(edit rng), :box(vec2(1.0, 1e-9)), :box(vec2(1e-150, 1.0))]
+  figures = [samples.any_figure(edit rng), :box(vec2(1.0, 1e-9)), :box(vec2(1e-100, 1.0))]
   check_rules(shape, figures[rng.below(3)], scale / 1000.0, 200, edit rng)
 }

@@ -29,7 +29,8 @@ test "the tree finds as near an edge as trying them all does" (seed: u32) {
     nearest = tree.nearest(point, figure)
     expect edges.has(nearest.edge)
     expect nearest.distance == figure.distance_to_edge(point, nearest.edge)
-    least = nearest.distance - figure.rounding_error(10) / 2.0
+    least = nearest.distance
+      - figure.rounding_error(Rect { low: vec2(-1.0, -1.0), high: vec2(9.0, 9.0) }) / 2.0
     expect edges.all(edge => figure.distance_to_edge(point, edge) >= least)
   }
 }

@@ -19,12 +19,12 @@ pub fn Figure.extent(self, size: F64) -> Point {
   }
 }
 
-// How many times as long as it's wide the figure is.
-pub fn Figure.elongation(self) -> F64 {
-  match self {
-    :circle => 1.0
-    :box(sides) => 1.0 / min(sides.x, sides.y)
-  }
+// Returns a square that covers the bounds. For a box, it's square once the plane has been stretched
+// to make the box square, since distance then changes as fast along both of its sides.
+pub fn Figure.square_over(self, bounds: Rect) -> Rect {
+  sides = @extent(0.5)
+  size = sides * (bounds.size() / sides).max_abs_component()
+  Rect { low: bounds.low, high: bounds.high.max(bounds.low + size) }
 }
 
 // The size that the figure needs, to reach this far from its center.
@@ -57,8 +57,8 @@ pub inline fn Figure.distance_to_edge(self, point: Point, edge: Edge) -> F64 {
   }
 }
 
-// More than rounding can add to or take from a distance, when all the points are in a square whose
-// side is `span`. Only differences of coordinates are used, so it's the same far from the origin.
-pub fn Figure.rounding_error(self, span: F64) -> F64 {
-  (16.0 * F64.epsilon() * span + 2.0 * negligible_length) * @elongation()
+// More than rounding can add to or take from a distance between points of this area. Only
+// differences of coordinates are used, so it's the same far from the origin.
+pub fn Figure.rounding_error(self, area: Rect) -> F64 {
+  @length_of(area.size() * (16.0 * F64.epsilon()) + 2.0 * negligible_length)
 }

@@ -31,14 +31,14 @@ fn clears(figure: Figure, size: F64, center: Point, side: Edge) -> Bool {
 // A ceiling adds up a few distances, so one of them may only use part of the allowance.
 test "a distance is within half of the rounding error of the exact one" (seed: u32) {
   var rng = random.new(seed)
-  span = each(1.0, 1e-145, 1e-160, 1e140)
+  span = each(1.0, 1e-145, 1e-160, 1e90)
   shift = span * each(0.0, 9.0, 1e9)
   for figure in [Figure.circle, :box(vec2(1.0, 0.3)), :box(vec2(1e-6, 1.0))] {
     points = List.filled_by(3, _ => vec2(rng.float(), rng.float()) * span + vec2(shift, shift))
     shortening = rng.choice([1.0, 1e-12, 1e-170, 0.0]) else panic("there are choices")
     side = Edge { start: points[0], end: points[0] + (points[1] - points[0]) * shortening }
     distance = figure.distance_to_edge(points[2], side)
-    error = figure.rounding_error(span) / 2.0
+    error = figure.rounding_error(Rect.around(points)) / 2.0
     expect distance <= error or clears(figure, distance - error, points[2], side)
     expect not clears(figure, distance + error, points[2], side)
   }

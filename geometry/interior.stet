@@ -27,7 +27,7 @@ pub fn find_point(tree: EdgeTree) -> Point? {
 }
 
 fn find_point_in_bands(tree: EdgeTree) -> Point? {
-  noise = Figure.circle.rounding_error(tree.bounds().span())
+  noise = Figure.circle.rounding_error(tree.bounds())
   var bands = Heap.of(bands_between_vertices(tree), is_taller)
   while bands.pop(is_taller) is some(band) {
     crossings = scan(tree, band.middle())

@@ -3,8 +3,9 @@
 import math
 import vectors { Vec2 }
 
-// Lengths get squared, and the square of one much larger than this would overflow an F64.
-pub const max_magnitude = 1e150
+// The limit on a coordinate, and on the ratio of a box's sides. Up to three such numbers get
+// multiplied, and the product has to fit in an F64.
+pub const max_magnitude = 1e100
 
 pub type Point = Vec2<F64>
 
@@ -40,8 +41,11 @@ pub fn Rect.touches(self, other: Rect) -> Bool {
 
 pub fn Rect.center(self) -> Point { (@low + @high) / 2.0 }
 
+// The width and the height.
+pub fn Rect.size(self) -> Point { @high - @low }
+
 // The length of the longer side.
-pub fn Rect.span(self) -> F64 { (@high - @low).max_abs_component() }
+pub fn Rect.span(self) -> F64 { @size().max_abs_component() }
 
 // Neighbors share the very same coordinates, so rounding leaves no crack between them.
 pub fn Rect.quarters(self) -> [Rect; 4] {

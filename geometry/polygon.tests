@@ -27,7 +27,7 @@ test "a point that's one F64 away from a long edge is on the right side of it" {
 // Scaling by 0.1 rounds, which leaves points just off the edges that they were on.
 test "contains agrees with exact arithmetic" (seed: u32) {
   var rng = random.new(seed)
-  scale = rng.choice([1.0, 0.1, 1e-100, 1e149]) else panic("there are scales")
+  scale = rng.choice([1.0, 0.1, 1e-100, 1e99]) else panic("there are scales")
   polygon = samples.moved(samples.tangle(edit rng), scale, 0)
   for _ in 0..30 {
     point = samples.grid_point(edit rng) * scale

@@ -4,7 +4,6 @@
 // is a clearance that no point in it exceeds. Both allow for rounding: a clearance is never too
 // large, and a ceiling is never too small.
 
-import vectors { vec2 }
 import ../geometry/edge_tree { EdgeTree }
 import ../geometry/figure { Figure }
 import ../geometry/interior
@@ -32,28 +31,24 @@ pub fn Region.of(polygons: [Polygon], polygon: Size, figure: Figure) -> Region? 
   tree = EdgeTree.new(polygons[polygon])
   start = try interior.find_point(tree)
   outline_bounds = Rect.around(polygons[polygon].outline)
-  rounding_error = figure.rounding_error(square_over(outline_bounds).union(tree.bounds()).span())
+  rounding_error = figure.rounding_error(figure.square_over(outline_bounds).union(tree.bounds()))
   Region { polygon, figure, tree, outline_bounds, start, rounding_error }
 }
 
-fn square_over(bounds: Rect) -> Rect {
-  Rect { low: bounds.low, high: bounds.high.max(bounds.low + vec2(bounds.span(), bounds.span())) }
-}
-
 // The square that covers the whole polygon.
-pub fn Region.cover(self) -> Rect { square_over(@outline_bounds) }
+pub fn Region.cover(self) -> Rect { @figure.square_over(@outline_bounds) }
 
 // A figure that fits in the polygon also fits in its bounds.
 pub fn Region.ceiling(self) -> F64 {
-  room = (@outline_bounds.high - @outline_bounds.low) / @figure.extent(1.0)
+  room = @outline_bounds.size() / @figure.extent(1.0)
   min(room.x, room.y) + @rounding_error
 }
 
 // A gap this small is only rounding, in the distances or in the coordinates of a square's center,
 // so splitting can't be relied on to close it.
 pub fn Region.resolution(self) -> F64 {
-  magnitude = max(@cover().low.max_abs_component(), @cover().high.max_abs_component())
-  4.0 * @rounding_error + 2.0 * F64.epsilon() * magnitude * @figure.elongation()
+  magnitude = @cover().low.abs().max(@cover().high.abs())
+  4.0 * @rounding_error + 2.0 * F64.epsilon() * @figure.length_of(magnitude)
 }
 
 pub fn Region.first_candidate(self) -> Candidate {
@@ -68,15 +63,11 @@ fn Region.candidate(self, anchor: Point, distance: F64) -> Candidate {
 // bounds the whole square.
 pub fn Region.examine(self, square: Rect) -> Finding {
   center = square.center()
-  reach = (square.high - center).max(center - square.low)
-  if @tree.contains(center) {
-    distance = @tree.nearest(center, @figure).distance
-    ceiling = distance + @figure.length_of(reach) + @rounding_error
-    return Finding { ceiling, candidate: @candidate(center, distance) }
+  reach = @figure.length_of((square.high - center).max(center - square.low)) + @rounding_error
+  distance = @tree.nearest(center, @figure).distance
+  if not @tree.contains(center) {
+    return Finding { ceiling: reach - distance, candidate: none }
   }
 
-  // From outside, the distance is measured by a circle whatever the figure is. A long box would
-  // reach the polygon from far away, and so couldn't show that a square is empty.
-  overlap = reach.length() - @tree.nearest(center, :circle).distance
-  Finding { ceiling: overlap * @figure.elongation() + @rounding_error, candidate: none }
+  Finding { ceiling: reach + distance, candidate: @candidate(center, distance) }
 }

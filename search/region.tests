@@ -1,4 +1,5 @@
 import random
+import vectors { vec2 }
 import ../tests/exact
 import ../tests/samples { rectangle, ring }
 
@@ -19,9 +20,14 @@ test "a polygon's bounds limit what fits in it" {
   expect region_of(polygon, :box(vec2(1.0, 0.1))).ceiling().is_near(5.0, 1e-12)
 }
 
+test "a box's squares have its proportions" {
+  region = region_of(Polygon { outline: rectangle(0, 0, 10, 4) }, :box(vec2(1.0, 0.25)))
+  expect region.cover() == Rect { low: vec2(0.0, 0.0), high: vec2(16.0, 4.0) }
+}
+
 test "a square that's clear of the polygon can hold nothing, even for a long box" {
   region = region_of(Polygon { outline: rectangle(0, 0, 4, 10) }, :box(vec2(1.0, 0.01)))
-  finding = region.examine(Rect { low: vec2(5.0, 5.0), high: vec2(6.0, 6.0) })
+  finding = region.examine(Rect { low: vec2(5.0, 5.0), high: vec2(6.0, 5.01) })
   expect finding.ceiling < 0.0 and finding.candidate is none
 }
 
