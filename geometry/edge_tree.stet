@@ -99,6 +99,9 @@ pub fn EdgeTree.nearest(self, point: Point, figure: Figure) -> Nearest {
 }
 
 fn EdgeTree.find_nearer(self, node: Size, point: Point, figure: Figure, edit best: Nearest) {
+  claim terminates
+  decreases @nodes.size - node
+
   if @run_at(node) is some(run) {
     for edge in @edges[run.first..run.end] {
       distance = figure.distance_to_edge(point, edge)

@@ -1,0 +1,83 @@
+// Times the package on large and awkward shapes.
+
+import deepest { Point, Polygon, Spot }
+import math { tau }
+import random
+import vectors { vec2 }
+
+const budget = 2_000_000
+
+fn polar(vertices: Size, radius: fn(F64) -> F64) -> List<Point> {
+  List.filled_by(vertices, i => {
+    angle = tau * F64(i) / F64(vertices)
+    vec2(angle.cos(), angle.sin()) * radius(angle)
+  })
+}
+
+// It has bays and capes at every scale.
+fn coast(vertices: Size) -> List<Point> {
+  polar(vertices, angle => {
+    var radius = 1000.0
+    for octave in 1..17 {
+      radius += 300.0 * 0.6.powi(octave) * (angle * F64((1 << octave) + 1) + F64(octave)).sin()
+    }
+
+    radius
+  })
+}
+
+// Small triangles of various sizes, one in each cell of a grid, in no order.
+fn scattered(per_side: Size) -> List<List<Point>> {
+  var rng = random.new(1)
+  var rings = List.filled_by(per_side * per_side, i => {
+    corner = vec2(F64(i % per_side), F64(i / per_side))
+    ring: List<Point> = [
+      vec2(0.1, 0.1),
+      vec2(0.5 + 0.4 * rng.float(), 0.2),
+      vec2(0.3, 0.5 + 0.4 * rng.float()),
+    ]
+    ring.map(point => point + corner)
+  })
+
+  rng.shuffle(edit rings)
+  rings
+}
+
+fn report(name: Str, find: fn() -> Spot fails deepest.Problem) {
+  start = Clock.monotonic()
+  spot = find() catch problem {
+    Console.print("{name.pad_end(34)} {(Clock.monotonic() - start).ms()} ms, refused: {problem}")
+    return
+  }
+
+  time = "{(Clock.monotonic() - start).ms()}".pad_start(6)
+  squares = spot.squares_examined.with_commas().pad_start(10)
+  Console.print(
+    "{name.pad_end(34)}{time} ms{squares} squares  {spot.clearance.to_fixed(6)} {spot.ending}"
+  )
+}
+
+fn measure(name: Str, shape: [Polygon]) {
+  report("{name}, circle", () => deepest.largest_circle(shape, 1e-4, budget))
+  report("{name}, box", () => deepest.largest_box(shape, 5, 1, 1e-4, budget))
+}
+
+fn main() {
+  measure("coast of 1M edges", [Polygon { outline: coast(1_000_000) }])
+  measure("disc of 1M edges", [Polygon { outline: polar(1_000_000, _ => 1000.0) }])
+  measure("ring of 20k edges", [
+    Polygon { outline: polar(10_000, _ => 1000.0), holes: [polar(10_000, _ => 800.0)] },
+  ])
+  measure("slanted strip", [
+    Polygon { outline: [vec2(0.0, 0.0), vec2(900.0, 700.0), vec2(893.0, 709.0), vec2(-7.0, 9.0)] },
+  ])
+
+  field: List<Point> = [vec2(0.0, 0.0), vec2(300.0, 0.0), vec2(300.0, 300.0), vec2(0.0, 300.0)]
+  measure("90k holes", [Polygon { outline: field, holes: scattered(300) }])
+  measure("90k islands", scattered(300).map(outline => Polygon { outline }))
+
+  // Showing that there's no inside takes a scan between each pair of vertices.
+  measure("filled coast of 100k edges", [
+    Polygon { outline: coast(50_000), holes: [coast(50_000)] },
+  ])
+}
