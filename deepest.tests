@@ -34,6 +34,18 @@ test "the best of several polygons is chosen, and those with no inside are passe
   expect has_clearance(spot, 1) and spot.polygon == 2
 }
 
+test "a slanted strip is settled within a thousand squares, though all of its middle ties" {
+  strip = Polygon { outline: ring([(0, 0), (400, 300), (394, 308), (-6, 8)]) }
+  expect has_clearance(largest_circle([strip], 1e-9, 1000), 5)
+  expect has_clearance(largest_box([strip], 1, 1, 1e-9, 1000), 25.0 / 7.0)
+}
+
+test "a round ring is settled in thousands of squares, and not millions" {
+  washer = Polygon { outline: samples.round(500, 100), holes: [samples.round(500, 80)] }
+  spot = largest_circle([washer], 1e-3, 10_000)
+  expect spot.ending == :within_tolerance and spot.clearance.is_near(10, 2e-3)
+}
+
 test "a hole of one point keeps the circle away" {
   pinned = Polygon { outline: rectangle(0, 0, 2, 2), holes: [[vec2(1.0, 1.0)]] }
   expect has_clearance(largest_circle([pinned], 1e-6, 10_000), 2.0 - F64(2).sqrt())

@@ -98,6 +98,7 @@ pub fn EdgeTree.nearest(self, point: Point, figure: Figure) -> Nearest {
   best
 }
 
+// allow(deep-input): The tree is balanced, so its depth is the logarithm of its size.
 fn EdgeTree.find_nearer(self, node: Size, point: Point, figure: Figure, edit best: Nearest) {
   claim terminates
   decreases @nodes.size - node

@@ -47,6 +47,10 @@ pub fn Rect.size(self) -> Point { @high - @low }
 // The length of the longer side.
 pub fn Rect.span(self) -> F64 { @size().max_abs_component() }
 
+pub fn Rect.corners(self) -> [Point; 4] {
+  [@low, Point { x: @high.x, y: @low.y }, Point { x: @low.x, y: @high.y }, @high]
+}
+
 // Neighbors share the very same coordinates, so rounding leaves no crack between them.
 pub fn Rect.quarters(self) -> [Rect; 4] {
   middle = @center()

@@ -4,10 +4,11 @@
 // is a clearance that no point in it exceeds. Both allow for rounding: a clearance is never too
 // large, and a ceiling is never too small.
 
+import arrays
 import ../geometry/edge_tree { EdgeTree }
 import ../geometry/figure { Figure }
 import ../geometry/interior
-import ../geometry/plane { Point, Rect }
+import ../geometry/plane { Edge, Point, Rect }
 import ../geometry/polygon { Polygon }
 
 // A point that's strictly inside the polygon at that position in the caller's list.
@@ -59,15 +60,65 @@ fn Region.candidate(self, anchor: Point, distance: F64) -> Candidate {
   Candidate { polygon: @polygon, anchor, clearance: max(distance - @rounding_error, 0.0) }
 }
 
-// Clearance can't grow faster than a point moves, so the center's distance from the nearest edge
-// bounds the whole square.
-pub fn Region.examine(self, square: Rect) -> Finding {
+// `to_beat` is the best clearance so far. It only saves work on squares that can't beat it.
+pub fn Region.examine(self, square: Rect, to_beat: F64) -> Finding {
   center = square.center()
+  nearest = @tree.nearest(center, @figure)
+  is_inside = @tree.contains(center)
+  candidate: Candidate? = if is_inside { @candidate(center, nearest.distance) } else { none }
+
+  // Clearance can't grow faster than a point moves.
   reach = @figure.length_of((square.high - center).max(center - square.low)) + @rounding_error
-  distance = @tree.nearest(center, @figure).distance
-  if not @tree.contains(center) {
-    return Finding { ceiling: reach - distance, candidate: none }
+  ceiling = if is_inside { reach + nearest.distance } else { reach - nearest.distance }
+  if ceiling <= to_beat { return Finding { ceiling, candidate } }
+
+  ridge = @ridge_across(square, nearest.edge)
+  Finding {
+    ceiling: min(ceiling, ridge.ceiling),
+    candidate: @candidate_above(max(to_beat, candidate?.clearance else 0.0), ridge) else candidate,
+  }
+}
+
+// Along the middle of a strip or a ring, every point is about as good as the best. The center's
+// distance alone could only rule out squares there that are as small as the tolerance, so a square
+// is also measured against the edges on both sides of it.
+//
+// `crest` is a point of the square that's about equally far from those edges, and `height` is its
+// distance from the nearer one.
+data Ridge { ceiling: F64, crest: Point, height: F64 }
+
+// `near` is the edge that's nearest to the square's center.
+fn Region.ridge_across(self, square: Rect, near: Edge) -> Ridge {
+  corners = square.corners()
+  to_near = arrays.map(corners, corner => @figure.distance_to_edge(corner, near))
+  farthest = to_near.find_max_by(distance => distance) else panic("a square has corners")
+  opposite = @tree.nearest(corners[farthest], @figure).edge
+  to_opposite = arrays.map(corners, corner => @figure.distance_to_edge(corner, opposite))
+
+  // No point's clearance exceeds its distance from either edge, or the mean of the two. All three
+  // are convex, so each is at its largest in a corner. That holds whichever edges are picked.
+  var most_opposite = 0.0, most_mean = 0.0
+  for corner in 0..4 {
+    most_opposite = max(most_opposite, to_opposite[corner])
+    most_mean = max(most_mean, (to_near[corner] + to_opposite[corner]) / 2.0)
   }
 
-  Finding { ceiling: reach + distance, candidate: @candidate(center, distance) }
+  // The near edge is the nearer at the center, and the opposite one is at the farthest corner.
+  center = square.center()
+  lead = @figure.distance_to_edge(center, opposite) - @figure.distance_to_edge(center, near)
+  lag = to_near[farthest] - to_opposite[farthest]
+  share = if lead >= 0.0 and lag > 0.0 { lead / (lead + lag) } else { 1.0 }
+  crest = center + (corners[farthest] - center) * share
+  Ridge {
+    ceiling: min(min(to_near[farthest], most_opposite), most_mean) + @rounding_error,
+    crest,
+    height: min(@figure.distance_to_edge(crest, near), @figure.distance_to_edge(crest, opposite)),
+  }
+}
+
+// Returns the ridge's crest, if it's inside and has more than this clearance.
+fn Region.candidate_above(self, clearance: F64, ridge: Ridge) -> Candidate? {
+  if ridge.height - @rounding_error <= clearance { return none }
+  candidate = @candidate(ridge.crest, @tree.nearest(ridge.crest, @figure).distance)
+  if candidate.clearance > clearance and @tree.contains(ridge.crest) { candidate } else { none }
 }

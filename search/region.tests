@@ -27,7 +27,7 @@ test "a box's squares have its proportions" {
 
 test "a square that's clear of the polygon can hold nothing, even for a long box" {
   region = region_of(Polygon { outline: rectangle(0, 0, 4, 10) }, :box(vec2(1.0, 0.01)))
-  finding = region.examine(Rect { low: vec2(5.0, 5.0), high: vec2(6.0, 5.01) })
+  finding = region.examine(Rect { low: vec2(5.0, 5.0), high: vec2(6.0, 5.01) }, 0)
   expect finding.ceiling < 0.0 and finding.candidate is none
 }
 
@@ -43,7 +43,7 @@ test "candidates fit, and no point in a square beats its ceiling" (seed: u32) {
 
   var square = region.cover()
   for _ in 0..6 {
-    finding = region.examine(square)
+    finding = region.examine(square, 0)
     if finding.candidate is some(found) {
       expect exact.fits(polygon, figure, found.clearance, found.anchor)
     }

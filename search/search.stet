@@ -52,7 +52,7 @@ fn cover(regions: [Region], tolerance: F64) -> Frontier {
 fn split(edit frontier: Frontier, region: Region, square: Square) {
   var parts = [square; 4]
   for index, bounds in square.bounds.quarters() {
-    finding = region.examine(bounds)
+    finding = region.examine(bounds, frontier.best.clearance)
     if finding.candidate is some(candidate) { frontier.offer(candidate) }
 
     // A part can't hold more than the whole, so more work never widens the gap.

@@ -1,5 +1,6 @@
 // Polygons for the tests to share.
 
+import math { tau }
 import random
 import vectors { vec2 }
 import ../geometry/figure { Figure }
@@ -10,6 +11,14 @@ pub fn ring(pairs: [(F64, F64)]) -> List<Point> { pairs.map(((x, y)) => vec2(x, 
 
 pub fn rectangle(left: F64, bottom: F64, right: F64, top: F64) -> List<Point> {
   ring([(left, bottom), (right, bottom), (right, top), (left, top)])
+}
+
+// A regular polygon around the origin.
+pub fn round(vertices: Size, radius: F64) -> List<Point> {
+  List.filled_by(vertices, i => {
+    angle = tau * F64(i) / F64(vertices)
+    vec2(angle.cos(), angle.sin()) * radius
+  })
 }
 
 // A polygon on a small grid, so that edges often overlap, cross and pass through vertices, and
