@@ -12,13 +12,17 @@ pub const outline_ring = 0
 pub type EdgeTree {
   edges: List<Edge>,
   runs: List<Run>,
-  // A binary tree. Node 1 is the root, node n's children are 2n and 2n + 1, and the leaves are the
-  // second half of the list.
+  // Two binary trees, over the runs' bounds and over their shadows. Node 1 is the root, node n's
+  // children are 2n and 2n + 1, and the leaves are the second half of the list.
   nodes: List<Rect>,
+  shadows: List<Rect>,
 }
 
 // A few edges that follow each other round one ring, and so lie close together.
-data Run { ring: Size, first: Size, end: Size, bounds: Rect }
+//
+// Its shadow is its bounds, extended to the left side of its ring. That's where a ray has to start
+// for the run to matter, since one from further left leaves the ring as often as it enters.
+data Run { ring: Size, first: Size, end: Size, bounds: Rect, shadow: Rect }
 
 pub data Nearest { edge: Edge, distance: F64 }
 
@@ -32,11 +36,13 @@ pub fn EdgeTree.new(polygon: Polygon) -> EdgeTree {
 
   // An outline's runs are already in an order that keeps neighbors together, but holes needn't be.
   if not polygon.holes.is_empty() { runs = in_curve_order(runs) }
-  nodes = build_nodes(runs)
-  EdgeTree { edges, runs, nodes }
+  nodes = build_nodes(runs, run => run.bounds)
+  shadows = build_nodes(runs, run => run.shadow)
+  EdgeTree { edges, runs, nodes, shadows }
 }
 
 fn add_ring(edit edges: List<Edge>, edit runs: List<Run>, ring: Size, points: [Point]) {
+  left = Rect.around(points).low.x
   for start in 0..points.size by edges_per_run {
     first = edges.size
     var bounds = Rect.empty()
@@ -46,7 +52,8 @@ fn add_ring(edit edges: List<Edge>, edit runs: List<Run>, ring: Size, points: [P
       bounds = bounds.union(edge.bounds())
     }
 
-    runs.push(Run { ring, first, end: edges.size, bounds })
+    shadow = Rect { ..bounds, low: Point { x: left, y: bounds.low.y } }
+    runs.push(Run { ring, first, end: edges.size, bounds, shadow })
   }
 }
 
@@ -77,12 +84,12 @@ fn hilbert_position(point: Point) -> Int {
 }
 
 // The leaves are padded to a power of two with empty rectangles, which no question ever enters.
-fn build_nodes(runs: [Run]) -> List<Rect> {
+fn build_nodes(runs: [Run], area_of: fn(Run) -> Rect) -> List<Rect> {
   var leaves = 1
   while leaves < runs.size { leaves *= 2 }
 
   var nodes = List.filled(2 * leaves, Rect.empty())
-  for index, run in runs { nodes[leaves + index] = run.bounds }
+  for index, run in runs { nodes[leaves + index] = area_of(run) }
   for node in reverse 1..leaves { nodes[node] = nodes[2 * node].union(nodes[2 * node + 1]) }
   nodes
 }
@@ -123,10 +130,12 @@ fn EdgeTree.find_nearer(self, node: Size, point: Point, figure: Figure, edit bes
 }
 
 // Calls visit with a ring and one of its edges, for at least the edges that touch the area.
-pub fn EdgeTree.each_near(self, area: Rect, visit: fn(Size, Edge)) {
+pub fn EdgeTree.each_near(self, area: Rect, visit: fn(Size, Edge)) { @walk(@nodes, area, visit) }
+
+fn EdgeTree.walk(self, nodes: [Rect], area: Rect, visit: fn(Size, Edge)) {
   var node = 1
   loop {
-    if @nodes[node].touches(area) {
+    if nodes[node].touches(area) {
       run = @run_at(node) else {
         node *= 2
         continue
@@ -144,9 +153,8 @@ pub fn EdgeTree.each_near(self, area: Rect, visit: fn(Size, Edge)) {
 
 // Gives the same answer as the polygon's own `contains`.
 pub fn EdgeTree.contains(self, point: Point) -> Bool {
-  ray = Rect { low: point, high: Point { x: F64.max_value(), y: point.y } }
   var is_on_edge = false, is_in_outline = false, holes_crossed = List<Size>()
-  @each_near(ray, (ring, edge) => {
+  @walk(@shadows, Rect { low: point, high: point }, (ring, edge) => {
     match edge.hit_by_ray(point) {
       :misses => {}
       :starts_on_edge => is_on_edge = true
