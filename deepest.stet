@@ -61,6 +61,8 @@ Problem is Shown {
 // its radius. It examines at most `budget` squares, and returns the best spot so far if that's too
 // few.
 pub fn largest_circle(shape: [Polygon], tolerance: F64, budget: Int) -> Spot fails Problem {
+  claim if succeeds { keeps_promises(result, shape, tolerance, budget) }
+
   find_spot(shape, :circle, tolerance, budget)
 }
 
@@ -68,13 +70,26 @@ pub fn largest_circle(shape: [Polygon], tolerance: F64, budget: Int) -> Spot fai
 // `height`.
 pub fn largest_box(shape: [Polygon], width: F64, height: F64, tolerance: F64, budget: Int) -> Spot
     fails Problem {
+  claim if succeeds { keeps_promises(result, shape, tolerance, budget) }
+
   sides = vec2(width, height) / max(width, height)
   is_sound = width > 0.0 and height > 0.0 and sides.is_finite()
   if not is_sound or min(sides.x, sides.y) < 1.0 / max_magnitude { fail :bad_proportions }
   find_spot(shape, :box(sides), tolerance, budget)
 }
 
+spec fn keeps_promises(spot: Spot, shape: [Polygon], tolerance: F64, budget: Int) -> Bool {
+  spot.polygon < shape.size
+    and shape[spot.polygon].contains(spot.anchor)
+    and spot.squares_examined <= budget
+    and (spot.ending == :within_tolerance) == (spot.gap <= tolerance)
+    and (spot.ending != :out_of_budget or budget - spot.squares_examined < 4)
+}
+
 fn find_spot(shape: [Polygon], figure: Figure, tolerance: F64, budget: Int) -> Spot fails Problem {
+  claim if succeeds { keeps_promises(result, shape, tolerance, budget) }
+  claim if succeeds { Region.examine.calls.size == result.squares_examined }
+
   if tolerance.is_nan() or tolerance < 0.0 { fail :bad_tolerance }
   if budget < 0 { fail :bad_budget }
   if first_bad_point(shape) is some(vertex) { fail :bad_point(vertex) }

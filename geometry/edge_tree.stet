@@ -107,6 +107,8 @@ pub fn EdgeTree.nearest(self, point: Point, figure: Figure) -> Nearest {
 
 // allow(deep-input): The tree is balanced, so its depth is the logarithm of its size.
 fn EdgeTree.find_nearer(self, node: Size, point: Point, figure: Figure, edit best: Nearest) {
+  require node >= 1
+
   claim terminates
   decreases @nodes.size - node
 

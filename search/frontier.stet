@@ -2,10 +2,10 @@
 // the only module that can discard a square.
 
 import ../geometry/plane { Rect }
-import ./region { Candidate }
+import ./region { Candidate, Ceiling }
 
 // `region` is a position in the search's list of regions.
-pub data Square { region: Size, bounds: Rect, ceiling: F64 }
+pub data Square { region: Size, bounds: Rect, ceiling: Ceiling }
 
 data Entry { square: Square, arrival: Int }
 
@@ -15,8 +15,11 @@ pub type Frontier {
   open: Heap<Entry>,
   arrivals: Int = 0,
   // The highest ceiling among the discarded squares.
-  discarded_ceiling: F64,
+  discarded_ceiling: Ceiling,
 }
+  claim @tolerance >= 0.0
+  claim @discarded_ceiling - @best.clearance <= @tolerance
+  claim is_heap(@open.items(), is_more_promising)
 
 // Ties are common, since parts can inherit their ceiling. The older square goes first, or the
 // budget could drain into one corner while larger squares wait.
@@ -26,6 +29,8 @@ fn is_more_promising(a: Entry, b: Entry) -> Bool {
 }
 
 pub fn Frontier.new(first: Candidate, tolerance: F64) -> Frontier {
+  require tolerance >= 0.0
+
   Frontier { tolerance, best: first, open: Heap(), discarded_ceiling: first.clearance }
 }
 
@@ -61,6 +66,9 @@ pub fn Frontier.split(edit self, parts: [Square]) {
 
 // By how much a point in any square, open or discarded, could beat the best.
 pub fn Frontier.gap(self) -> F64 {
+  claim (result <= @tolerance) == (@most_promising() is none)
+  claim every entry in @open.items() { @lead_of(entry.square.ceiling) <= result }
+
   var ceiling = max(@discarded_ceiling, @best.clearance)
   if @open.peek() is some(entry) { ceiling = max(ceiling, entry.square.ceiling) }
   @lead_of(ceiling)

@@ -11,8 +11,11 @@ import ../geometry/interior
 import ../geometry/plane { Edge, Point, Rect }
 import ../geometry/polygon { Polygon }
 
+pub type Clearance = F64 where it >= 0.0 and it.is_finite()
+pub type Ceiling = F64 where it.is_finite()
+
 // A point that's strictly inside the polygon at that position in the caller's list.
-pub data Candidate { polygon: Size, anchor: Point, clearance: F64 }
+pub data Candidate { polygon: Size, anchor: Point, clearance: Clearance }
 
 // What examining a square showed.
 pub data Finding { ceiling: F64, candidate: Candidate? }

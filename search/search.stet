@@ -17,6 +17,12 @@ pub data Outcome { best: Candidate, gap: F64, squares_examined: Size, ending: En
 pub fn run(regions: [Region], tolerance: F64, budget: Int) -> Outcome {
   require not regions.is_empty(), tolerance >= 0.0, budget >= 0
 
+  claim result.squares_examined <= budget
+  claim Region.examine.calls.size <= budget
+  claim Region.examine.calls.size == result.squares_examined
+  claim if result.ending == :out_of_budget { budget - result.squares_examined < 4 }
+  claim (result.ending == :within_tolerance) == (result.gap <= tolerance)
+
   var frontier = cover(regions, tolerance), squares_examined = 0, ending = Ending.within_tolerance
   while frontier.most_promising() is some(square) {
     region = regions[square.region]
@@ -50,6 +56,8 @@ fn cover(regions: [Region], tolerance: F64) -> Frontier {
 }
 
 fn split(edit frontier: Frontier, region: Region, square: Square) {
+  claim Region.examine.calls.size == 4
+
   var parts = [square; 4]
   for index, bounds in square.bounds.quarters() {
     finding = region.examine(bounds, frontier.best.clearance)
