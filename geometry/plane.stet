@@ -39,6 +39,10 @@ pub fn Rect.touches(self, other: Rect) -> Bool {
     and other.low.x <= @high.x
 }
 
+pub spec fn Rect.holds(self, point: Point) -> Bool {
+  @low.x <= point.x <= @high.x and @low.y <= point.y <= @high.y
+}
+
 pub fn Rect.center(self) -> Point { (@low + @high) / 2.0 }
 
 // The width and the height.
@@ -53,6 +57,14 @@ pub fn Rect.corners(self) -> [Point; 4] {
 
 // Neighbors share the very same coordinates, so rounding leaves no crack between them.
 pub fn Rect.quarters(self) -> [Rect; 4] {
+  require @low.is_finite(), @high.is_finite()
+
+  claim every point: Point {
+    if @holds(point) {
+      any part in result { part.holds(point) }
+    }
+  }
+
   middle = @center()
   [
     Rect { low: @low, high: middle },

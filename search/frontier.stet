@@ -1,7 +1,7 @@
 // What a search knows so far: the best candidate, and the squares that might still beat it. This is
 // the only module that can discard a square.
 
-import ../geometry/plane { Rect }
+import ../geometry/plane { Point, Rect }
 import ./region { Candidate, Ceiling }
 
 // `region` is a position in the search's list of regions.
@@ -16,10 +16,28 @@ pub type Frontier {
   arrivals: Int = 0,
   // The highest ceiling among the discarded squares.
   discarded_ceiling: Ceiling,
+  discarded: ProofOnly<List<Square>> = proof_only([]),
 }
   claim @tolerance >= 0.0
   claim @discarded_ceiling - @best.clearance <= @tolerance
   claim is_heap(@open.items(), is_more_promising)
+  claim every square in @discarded { square.ceiling <= @discarded_ceiling }
+
+  // No square is discarded unless it can't beat the best by more than the tolerance.
+  claim every square in @discarded { square.ceiling - @best.clearance <= @tolerance }
+
+// A point of one of the search's regions.
+pub data Place { region: Size, point: Point }
+
+pub spec fn Square.holds(self, place: Place) -> Bool {
+  @region == place.region and @bounds.holds(place.point)
+}
+
+// Whether the place is in a square that's open or that has been discarded.
+pub spec fn Frontier.covers(self, place: Place) -> Bool {
+  (any entry in @open.items() { entry.square.holds(place) })
+    or any square in @discarded { square.holds(place) }
+}
 
 // Ties are common, since parts can inherit their ceiling. The older square goes first, or the
 // budget could drain into one corner while larger squares wait.
@@ -36,6 +54,9 @@ pub fn Frontier.new(first: Candidate, tolerance: F64) -> Frontier {
 
 // On a tie, the earlier candidate stays.
 pub fn Frontier.offer(edit self, candidate: Candidate) {
+  claim @best.clearance == max(old @best.clearance, candidate.clearance)
+  claim identical(self, Frontier { ..old self, best: @best })
+
   if candidate.clearance > @best.clearance { @best = candidate }
 }
 
@@ -44,32 +65,58 @@ pub fn Frontier.lead_of(self, ceiling: F64) -> F64 { ceiling - @best.clearance }
 
 // Keeps the square for later, or discards it if it can't beat the best by more than the tolerance.
 pub fn Frontier.add(edit self, square: Square) {
+  claim every place: Place {
+    if (old self).covers(place) or square.holds(place) { @covers(place) }
+  }
+
   if @lead_of(square.ceiling) <= @tolerance {
     @discarded_ceiling = max(@discarded_ceiling, square.ceiling)
+    @discarded = proof_only(@discarded + [square])
   } else {
     @open.push(Entry { square, arrival: @arrivals }, is_more_promising)
     @arrivals += 1
   }
 }
 
+pub fn Frontier.next_square(self) -> Square? { @open.peek()?.square }
+
 // Returns none once no square can beat the best by more than the tolerance.
 pub fn Frontier.most_promising(self) -> Square? {
-  square = (try @open.peek()).square
+  square = try @next_square()
   if @lead_of(square.ceiling) <= @tolerance { none } else { square }
 }
 
 // Replaces the most promising square with its parts.
 pub fn Frontier.split(edit self, parts: [Square]) {
+  proved require @next_square() is some(whole) and every place: Place {
+    if whole.holds(place) {
+      any part in parts { part.holds(place) }
+    }
+  }
+
+  claim every place: Place {
+    if (old self).covers(place) { @covers(place) }
+  }
+
   _ = @open.pop(is_more_promising)
-  for part in parts { @add(part) }
+  for done, part in parts {
+    invariant every place: Place {
+      if (old self).covers(place) {
+        @covers(place) or any rest in parts[done..] { rest.holds(place) }
+      }
+    }
+
+    @add(part)
+  }
 }
 
 // By how much a point in any square, open or discarded, could beat the best.
 pub fn Frontier.gap(self) -> F64 {
   claim (result <= @tolerance) == (@most_promising() is none)
   claim every entry in @open.items() { @lead_of(entry.square.ceiling) <= result }
+  claim every square in @discarded { @lead_of(square.ceiling) <= result }
 
   var ceiling = max(@discarded_ceiling, @best.clearance)
-  if @open.peek() is some(entry) { ceiling = max(ceiling, entry.square.ceiling) }
+  if @next_square() is some(square) { ceiling = max(ceiling, square.ceiling) }
   @lead_of(ceiling)
 }

@@ -1,6 +1,6 @@
 // The search itself, which keeps splitting the most promising square.
 
-import ./frontier { Frontier, Square }
+import ./frontier { Frontier, Place, Square }
 import ./region { Candidate, Region }
 
 // Why a search stopped.
@@ -25,6 +25,8 @@ pub fn run(regions: [Region], tolerance: F64, budget: Int) -> Outcome {
 
   var frontier = cover(regions, tolerance), squares_examined = 0, ending = Ending.within_tolerance
   while frontier.most_promising() is some(square) {
+    invariant covers_all(frontier, regions)
+
     region = regions[square.region]
     if frontier.lead_of(square.ceiling) <= region.resolution() {
       ending = :out_of_precision
@@ -40,15 +42,29 @@ pub fn run(regions: [Region], tolerance: F64, budget: Int) -> Outcome {
     squares_examined += 4
   }
 
+  // So the gap speaks for every point of every region.
+  prove covers_all(frontier, regions)
   Outcome { best: frontier.best, gap: frontier.gap(), squares_examined, ending }
+}
+
+spec fn covers_all(frontier: Frontier, regions: [Region]) -> Bool {
+  every place: Place {
+    if place.region < regions.size and regions[place.region].cover().holds(place.point) {
+      frontier.covers(place)
+    }
+  }
 }
 
 // Starts with one candidate and one square for each region. Those squares aren't examined, since
 // their ceilings come from the regions' bounds.
 fn cover(regions: [Region], tolerance: F64) -> Frontier {
+  claim covers_all(result, regions)
+
   var frontier = Frontier.new(regions[0].first_candidate(), tolerance)
   for region in regions[1..] { frontier.offer(region.first_candidate()) }
   for index, region in regions {
+    invariant covers_all(frontier, regions[..index])
+
     frontier.add(Square { region: index, bounds: region.cover(), ceiling: region.ceiling() })
   }
 
@@ -56,10 +72,25 @@ fn cover(regions: [Region], tolerance: F64) -> Frontier {
 }
 
 fn split(edit frontier: Frontier, region: Region, square: Square) {
+  proved require identical(frontier.next_square(), some(square))
+
   claim Region.examine.calls.size == 4
+  claim every place: Place {
+    if (old frontier).covers(place) { frontier.covers(place) }
+  }
 
   var parts = [square; 4]
-  for index, bounds in square.bounds.quarters() {
+  quarters = square.bounds.quarters()
+  for index, bounds in quarters {
+    invariant identical(frontier.next_square(), some(square))
+    invariant every place: Place {
+      if (old frontier).covers(place) { frontier.covers(place) }
+    }
+
+    invariant every done in 0..index {
+      parts[done].region == square.region and identical(parts[done].bounds, quarters[done])
+    }
+
     finding = region.examine(bounds, frontier.best.clearance)
     if finding.candidate is some(candidate) { frontier.offer(candidate) }
 
