@@ -140,6 +140,7 @@ test "the rules hold at the ends of F64's range and precision" (seed: u32) {
     (1.2e99, 0.0),
     (1.2e99, -1e100),
     (1e-140, 0.0),
+    (1e-152, 0.0),
     (1e-155, 0.0),
     (1e-7, 5e6),
     (1.0, 4e15),

@@ -110,5 +110,11 @@ fn Edge.side_of(self, point: Point) -> F64 {
   if (first - second).abs() > worst_error { return first - second }
 
   // The same product multiplied out, so that no subtraction has to round.
-  math.exact_dot([a.x, -a.y, b.x, -b.y, point.x, -point.y], [b.y, b.x, point.y, point.x, a.y, a.x])
+  side = math.exact_dot(
+    [a.x, -a.y, b.x, -b.y, point.x, -point.y],
+    [b.y, b.x, point.y, point.x, a.y, a.x],
+  )
+
+  // Products that underflow do get rounded, and so a result this small can have the wrong sign.
+  if side.abs() < F64.smallest_normal() { 0.0 } else { side }
 }

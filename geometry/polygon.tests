@@ -24,6 +24,15 @@ test "a point that's one F64 away from a long edge is on the right side of it" {
   expect below_diagonal.contains(vec2(x, y)) == (y < x)
 }
 
+test "a point that's just outside isn't taken for inside when its products underflow" {
+  speck = Polygon {
+    outline: ring([(6.0000000000000005e-155, 2e-155), (2e-155, 5e-155), (9e-155, 9e-155)]),
+  }
+
+  point = vec2(3.3333333333333332e-155, 4e-155)
+  expect not exact.is_strictly_inside(speck, point) and not speck.contains(point)
+}
+
 // Scaling by 0.1 rounds, which leaves points just off the edges that they were on.
 test "contains agrees with exact arithmetic" (seed: u32) {
   var rng = random.new(seed)
