@@ -13,3 +13,13 @@
 4. A square is discarded only when it can't beat the best by more than the tolerance. So a search that says it finished has a gap within the tolerance.
 5. No more squares are examined than my budget allows.
 6. A shape that has room inside gets an answer, and bad input gets a refusal that says why.
+
+## Other rules
+- A ring may run either way round, and may or may not repeat its first point.
+- Where a ring crosses itself, the parts that it goes round an even number of times are outside it.
+- Holes may overlap or stick out of the outline. A point in any hole is outside. A hole of one or two points is an obstacle with no area.
+- A polygon with no inside is passed over, and the gap doesn't speak for it. So is one whose inside is so thin that rounding hides it, or one that's smaller than about 1e-153. The shape is refused only if every polygon is passed over.
+- Sizes are rounded down and the gap up, by about 4e-15 of the polygon's size (more for a long box) plus 2e-150. So a strip that's 4 wide gets a radius just under 2, and an anchor in a hairline sliver can have a clearance of 0.
+- A tolerance of 0 is allowed, and searches until the budget or the precision runs out.
+- Each split examines four squares, so up to three of the budget go unused. A polygon's first square costs nothing, since its bound comes from the polygon's width and height.
+- The same call always gives the same answer, and a larger budget never gives a worse one. Among spots that tie, the first one found is kept, which needn't be the most central.
