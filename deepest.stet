@@ -89,6 +89,11 @@ spec fn keeps_promises(spot: Spot, shape: [Polygon], tolerance: F64, budget: Int
 fn find_spot(shape: [Polygon], figure: Figure, tolerance: F64, budget: Int) -> Spot fails Problem {
   claim if succeeds { keeps_promises(result, shape, tolerance, budget) }
   claim if succeeds { Region.examine.calls.size == result.squares_examined }
+  claim if succeeds {
+    any search.run returned outcome {
+      identical(outcome.gap, result.gap) and outcome.best.clearance == result.clearance
+    }
+  }
 
   if tolerance.is_nan() or tolerance < 0.0 { fail :bad_tolerance }
   if budget < 0 { fail :bad_budget }

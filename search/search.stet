@@ -22,6 +22,7 @@ pub fn run(regions: [Region], tolerance: F64, budget: Int) -> Outcome {
   claim Region.examine.calls.size == result.squares_examined
   claim if result.ending == :out_of_budget { budget - result.squares_examined < 4 }
   claim (result.ending == :within_tolerance) == (result.gap <= tolerance)
+  claim any Frontier.gap returned gap { identical(gap, result.gap) }
 
   var frontier = cover(regions, tolerance), squares_examined = 0, ending = Ending.within_tolerance
   while frontier.most_promising() is some(square) {
