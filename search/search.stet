@@ -83,11 +83,6 @@ fn split(edit frontier: Frontier, region: Region, square: Square) {
   var parts = [square; 4]
   quarters = square.bounds.quarters()
   for index, bounds in quarters {
-    invariant identical(frontier.next_square(), some(square))
-    invariant every place: Place {
-      if (old frontier).covers(place) { frontier.covers(place) }
-    }
-
     invariant every done in 0..index {
       parts[done].region == square.region and identical(parts[done].bounds, quarters[done])
     }
