@@ -78,6 +78,7 @@ pub fn Frontier.add(edit self, square: Square) {
   }
 }
 
+// The open square with the highest ceiling, even if the best has since caught up with it.
 pub fn Frontier.next_square(self) -> Square? { @open.peek()?.square }
 
 // Returns none once no square can beat the best by more than the tolerance.

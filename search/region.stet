@@ -4,7 +4,6 @@
 // is a clearance that no point in it exceeds. Both allow for rounding: a clearance is never too
 // large, and a ceiling is never too small.
 
-import arrays
 import ../geometry/edge_tree { EdgeTree }
 import ../geometry/figure { Figure }
 import ../geometry/interior
@@ -93,10 +92,10 @@ data Ridge { ceiling: F64, crest: Point, height: F64 }
 // `near` is the edge that's nearest to the square's center.
 fn Region.ridge_across(self, square: Rect, near: Edge) -> Ridge {
   corners = square.corners()
-  to_near = arrays.map(corners, corner => @figure.distance_to_edge(corner, near))
+  to_near = @distances(corners, near)
   farthest = to_near.find_max_by(distance => distance) else panic("a square has corners")
   opposite = @tree.nearest(corners[farthest], @figure).edge
-  to_opposite = arrays.map(corners, corner => @figure.distance_to_edge(corner, opposite))
+  to_opposite = @distances(corners, opposite)
 
   // No point's clearance exceeds its distance from either edge, or the mean of the two. All three
   // are convex, so each is at its largest in a corner. That holds whichever edges are picked.
@@ -117,6 +116,12 @@ fn Region.ridge_across(self, square: Rect, near: Edge) -> Ridge {
     crest,
     height: min(@figure.distance_to_edge(crest, near), @figure.distance_to_edge(crest, opposite)),
   }
+}
+
+fn Region.distances(self, corners: [Point; 4], edge: Edge) -> [F64; 4] {
+  var distances = [0.0; 4]
+  for index, corner in corners { distances[index] = @figure.distance_to_edge(corner, edge) }
+  distances
 }
 
 // Returns the ridge's crest, if it's inside and has more than this clearance.
