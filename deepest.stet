@@ -62,6 +62,9 @@ Problem is Shown {
 // few.
 pub fn largest_circle(shape: [Polygon], tolerance: F64, budget: Int) -> Spot fails Problem {
   claim if succeeds { keeps_promises(result, shape, tolerance, budget) }
+  claim if succeeds {
+    result.width == result.clearance * 2.0 and result.height == result.width
+  }
 
   find_spot(shape, :circle, tolerance, budget)
 }
@@ -71,6 +74,10 @@ pub fn largest_circle(shape: [Polygon], tolerance: F64, budget: Int) -> Spot fai
 pub fn largest_box(shape: [Polygon], width: F64, height: F64, tolerance: F64, budget: Int) -> Spot
     fails Problem {
   claim if succeeds { keeps_promises(result, shape, tolerance, budget) }
+  claim if succeeds {
+    identical(result.width, width / max(width, height) * result.clearance * 2.0)
+      and identical(result.height, height / max(width, height) * result.clearance * 2.0)
+  }
 
   sides = vec2(width, height) / max(width, height)
   is_sound = width > 0.0 and height > 0.0 and sides.is_finite()
@@ -88,6 +95,10 @@ spec fn keeps_promises(spot: Spot, shape: [Polygon], tolerance: F64, budget: Int
 
 fn find_spot(shape: [Polygon], figure: Figure, tolerance: F64, budget: Int) -> Spot fails Problem {
   claim if succeeds { keeps_promises(result, shape, tolerance, budget) }
+  claim if succeeds {
+    identical(vec2(result.width, result.height), figure.extent(result.clearance))
+  }
+
   claim if succeeds { Region.examine.calls.size == result.squares_examined }
   claim if succeeds {
     any search.run returned outcome {

@@ -62,6 +62,14 @@ test "any tolerance and no budget still give an anchor inside" {
   expect spot.squares_examined == 0 and spot.anchor == vec2(0.5, 5.0)
 }
 
+test "the size to draw is one that fits, even when the budget runs out" {
+  budget = each(0, 4, 40)
+  circle = largest_circle([frame()], 0, budget)
+  expect circle.ending == :out_of_budget and 0.99 < circle.width < 1.18
+  box = largest_box([frame()], 3, 2, 0, budget)
+  expect box.ending == :out_of_budget and 0.99 < box.width <= 1.5 and box.height <= 1.0
+}
+
 test "bad settings are refused" {
   expect largest_circle([frame()], each(-1.0, F64.nan()), 9) fails :bad_tolerance
   expect largest_circle([frame()], 1, each(-1, Int.min_value())) fails :bad_budget
@@ -91,6 +99,29 @@ test "a shape with no inside is refused" {
   expect largest_circle([Polygon { outline: rectangle(0, 0, 5, 0) }], 1, 9) fails :no_interior
 }
 
+// Makes the call that a user would. A box's sides are scaled, since only their ratio should matter.
+fn largest(shape: [Polygon], figure: Figure, tolerance: F64, budget: Int) -> Spot {
+  match figure {
+    :circle => largest_circle(shape, tolerance, budget)
+    :box(sides) => largest_box(shape, 3.0 * sides.x, 3.0 * sides.y, tolerance, budget)
+  }
+}
+
+// What a caller draws has the size of the clearance and the right proportions, and it fits.
+fn check_drawing(polygon: Polygon, figure: Figure, spot: Spot) {
+  expect max(spot.width, spot.height) == 2.0 * spot.clearance
+  match figure {
+    :circle => {
+      expect spot.height == spot.width
+      expect exact.circle_fits(polygon, spot.anchor, spot.width / 2.0)
+    }
+    :box(sides) => {
+      expect (spot.width * sides.y).is_near(spot.height * sides.x, 1e-15 * spot.height * sides.x)
+      expect exact.box_fits(polygon, spot.anchor, spot.width, spot.height)
+    }
+  }
+}
+
 // Checks all the rules for one call, with exact arithmetic. Its rivals are points at random, and
 // the anchor of a longer search.
 fn check_rules(
@@ -100,16 +131,17 @@ fn check_rules(
   budget: Int,
   edit rng: random.Rng,
 ) {
-  spot = find_spot(shape, figure, tolerance, budget) catch :no_interior {
+  spot = largest(shape, figure, tolerance, budget) catch :no_interior {
     expect shape.all(polygon => Region.of([polygon], 0, figure) is none)
     return
   }
 
   expect exact.fits(shape[spot.polygon], figure, spot.clearance, spot.anchor)
+  check_drawing(shape[spot.polygon], figure, spot)
   expect spot.squares_examined <= budget
   expect spot.gap >= 0.0 and (spot.gap <= tolerance) == (spot.ending == :within_tolerance)
 
-  longer = find_spot(shape, figure, 0, budget + 400)
+  longer = largest(shape, figure, 0, budget + 400)
   expect longer.clearance >= spot.clearance and longer.gap <= spot.gap
   expect not exact.fits(shape[longer.polygon], figure, spot.clearance + spot.gap, longer.anchor)
   for polygon in shape {

@@ -99,12 +99,21 @@ fn are_beyond(a: Number, b: Number, reach: Number) -> Bool {
     or (a.plus(reach).sign() <= 0 and b.plus(reach).sign() <= 0)
 }
 
-// Whether a figure of this size fits around the point. It may touch the edges.
+// A figure that fits may touch the edges.
+pub fn circle_fits(polygon: Polygon, center: Point, radius: F64) -> Bool {
+  is_strictly_inside(polygon, center)
+    and all_sides(polygon).all(((a, b)) => circle_clears(center, radius, a, b))
+}
+
+pub fn box_fits(polygon: Polygon, center: Point, width: F64, height: F64) -> Bool {
+  is_strictly_inside(polygon, center)
+    and all_sides(polygon).all(((a, b)) => box_clears(center, width, height, a, b))
+}
+
+// Whether a figure of this size fits around the point.
 pub fn fits(polygon: Polygon, figure: Figure, size: F64, center: Point) -> Bool {
-  is_strictly_inside(polygon, center) and all_sides(polygon).all(((a, b)) => {
-    match figure {
-      :circle => circle_clears(center, size, a, b)
-      :box(shape) => box_clears(center, 2.0 * size * shape.x, 2.0 * size * shape.y, a, b)
-    }
-  })
+  match figure {
+    :circle => circle_fits(polygon, center, size)
+    :box(shape) => box_fits(polygon, center, 2.0 * size * shape.x, 2.0 * size * shape.y)
+  }
 }
