@@ -1,4 +1,5 @@
 import random
+import ./tests/cells
 import ./tests/exact
 import ./tests/samples { rectangle, ring }
 
@@ -132,7 +133,7 @@ fn check_rules(
   edit rng: random.Rng,
 ) {
   spot = largest(shape, figure, tolerance, budget) catch :no_interior {
-    expect shape.all(polygon => Region.of([polygon], 0, figure) is none)
+    expect shape.all(polygon => cells.roomy_point(polygon) is none)
     return
   }
 
@@ -168,16 +169,7 @@ test "a longer search is no worse when many squares tie" { check_tangles(131075,
 
 test "the rules hold at the ends of F64's range and precision" (seed: u32) {
   var rng = random.new(seed)
-  placings = [
-    (1.2e99, 0.0),
-    (1.2e99, -1e100),
-    (1e-140, 0.0),
-    (1e-152, 0.0),
-    (1e-155, 0.0),
-    (1e-7, 5e6),
-    (1.0, 4e15),
-  ]
-  (scale, offset) = placings[rng.below(placings.size)]
+  (scale, offset) = samples.any_placing(edit rng)
   shape = [samples.moved(samples.tangle(edit rng), scale, offset)]
   figures = [samples.any_figure(edit rng), :box(vec2(1.0, 1e-9)), :box(vec2(1e-100, 1.0))]
   check_rules(shape, figures[rng.below(3)], scale / 1000.0, 200, edit rng)

@@ -1,5 +1,6 @@
 import random
 import ./polygon { Polygon }
+import ../tests/cells
 import ../tests/exact
 import ../tests/samples { rectangle, ring }
 
@@ -51,9 +52,24 @@ test "a point is found in every tangle that has one" (seed: u32) {
     if point_in(polygon) is some(point) {
       expect exact.is_strictly_inside(polygon, point)
     } else {
+      expect cells.roomy_point(polygon) is none
       for _ in 0..2000 {
         expect not polygon.contains(vec2(rng.float(), rng.float()) * 8.0)
       }
+    }
+  }
+}
+
+// Nearly every tangle has some inside on its middle line, which would leave the bands untried.
+test "the bands find a point in every tangle that has room, at any scale" (seed: u32) {
+  var rng = random.new(seed)
+  for _ in 0..10 {
+    (scale, offset) = samples.any_placing(edit rng)
+    polygon = samples.moved(samples.crowded(edit rng), scale, offset)
+    if find_point_in_bands(EdgeTree.new(polygon)) is some(point) {
+      expect exact.is_strictly_inside(polygon, point)
+    } else {
+      expect cells.roomy_point(polygon) is none
     }
   }
 }

@@ -40,7 +40,7 @@ fn between(from: Point, to: Point) -> Vector {
 fn Vector.cross(self, other: Vector) -> Number { @x.times(other.y).minus(@y.times(other.x)) }
 fn Vector.dot(self, other: Vector) -> Number { @x.times(other.x).plus(@y.times(other.y)) }
 
-fn sides(ring: [Point]) -> List<(Point, Point)> {
+pub fn sides(ring: [Point]) -> List<(Point, Point)> {
   List.filled_by(ring.size, i => (ring[i], ring[(i + 1) % ring.size]))
 }
 

@@ -30,6 +30,13 @@ pub fn tangle(edit rng: random.Rng, max_vertices: Size = 8) -> Polygon {
   Polygon { outline, holes }
 }
 
+// A tangle whose holes are so large that they leave only chinks between their crossing edges, or
+// nothing at all.
+pub fn crowded(edit rng: random.Rng) -> Polygon {
+  outline = moved(Polygon { outline: grid_ring(edit rng, 4) }, 0.25, 3).outline
+  Polygon { outline, holes: List.filled_by(rng.between(3, 9), _ => grid_ring(edit rng, 3)) }
+}
+
 fn grid_ring(edit rng: random.Rng, size: Size) -> List<Point> {
   List.filled_by(size, _ => vec2(F64(rng.below(9)), F64(rng.below(9))))
 }
@@ -45,6 +52,20 @@ pub fn moved(polygon: Polygon, scale: F64, offset: F64) -> Polygon {
     outline: polygon.outline.map(point => point * scale + vec2(offset, offset)),
     holes: polygon.holes.map(hole => hole.map(point => point * scale + vec2(offset, offset))),
   }
+}
+
+// A scale and an offset that take a tangle to the ends of F64's range or precision.
+pub fn any_placing(edit rng: random.Rng) -> (F64, F64) {
+  placings = [
+    (1.2e99, 0.0),
+    (1.2e99, -1e100),
+    (1e-140, 0.0),
+    (1e-152, 0.0),
+    (1e-155, 0.0),
+    (1e-7, 5e6),
+    (1.0, 4e15),
+  ]
+  placings[rng.below(placings.size)]
 }
 
 pub fn any_figure(edit rng: random.Rng) -> Figure {
