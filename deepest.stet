@@ -63,8 +63,11 @@ Problem is Shown {
 pub fn largest_circle(shape: [Polygon], tolerance: F64, budget: Int) -> Spot fails Problem {
   claim if succeeds { keeps_promises(result, shape, tolerance, budget) }
   claim if succeeds {
-    result.width == result.clearance * 2.0 and result.height == result.width
+    identical(result.width, result.clearance * 2.0) and identical(result.height, result.width)
   }
+
+  claim before search.run(regions, _, _) { are_regions_of(regions, shape, :circle) }
+  claim if fails :no_interior { are_regions_of([], shape, :circle) }
 
   find_spot(shape, :circle, tolerance, budget)
 }
@@ -78,6 +81,10 @@ pub fn largest_box(shape: [Polygon], width: F64, height: F64, tolerance: F64, bu
     identical(result.width, width / max(width, height) * result.clearance * 2.0)
       and identical(result.height, height / max(width, height) * result.clearance * 2.0)
   }
+
+  spec box = Figure.box(vec2(width, height) / max(width, height))
+  claim before search.run(regions, _, _) { are_regions_of(regions, shape, box) }
+  claim if fails :no_interior { are_regions_of([], shape, box) }
 
   sides = vec2(width, height) / max(width, height)
   is_sound = width > 0.0 and height > 0.0 and sides.is_finite()
@@ -93,12 +100,23 @@ spec fn keeps_promises(spot: Spot, shape: [Polygon], tolerance: F64, budget: Int
     and (spot.ending != :out_of_budget or budget - spot.squares_examined < 4)
 }
 
+// Each polygon in which a first point can be found has its region in the list.
+spec fn are_regions_of(regions: [Region], shape: [Polygon], figure: Figure) -> Bool {
+  every index in 0..shape.size {
+    if Region.of(shape, index, figure) returns some(region) {
+      any listed in regions { identical(listed, region) }
+    }
+  }
+}
+
 fn find_spot(shape: [Polygon], figure: Figure, tolerance: F64, budget: Int) -> Spot fails Problem {
   claim if succeeds { keeps_promises(result, shape, tolerance, budget) }
   claim if succeeds {
     identical(vec2(result.width, result.height), figure.extent(result.clearance))
   }
 
+  claim before search.run(regions, _, _) { are_regions_of(regions, shape, figure) }
+  claim if fails :no_interior { are_regions_of([], shape, figure) }
   claim if succeeds { Region.examine.calls.size == result.squares_examined }
   claim if succeeds {
     any search.run returned outcome {
@@ -112,6 +130,12 @@ fn find_spot(shape: [Polygon], figure: Figure, tolerance: F64, budget: Int) -> S
 
   var regions = List<Region>()
   for index in 0..shape.size {
+    invariant every done in 0..index {
+      if Region.of(shape, done, figure) returns some(region) {
+        any listed in regions { identical(listed, region) }
+      }
+    }
+
     if Region.of(shape, index, figure) is some(region) { regions.push(region) }
   }
 

@@ -35,6 +35,16 @@ test "the best of several polygons is chosen, and those with no inside are passe
   expect has_clearance(spot, 1) and spot.polygon == 2
 }
 
+test "the best polygon is found wherever it is in a long list" {
+  var shape = List.filled(40, Polygon { outline: rectangle(0, 0, 1, 1) })
+  position = each(0..40)
+  shape[position] = Polygon { outline: ring([(0, 0), (12, 0), (0, 9)]) }
+  circle = largest_circle(shape, 1e-6, 10_000)
+  expect has_clearance(circle, 3) and circle.polygon == position
+  box = largest_box(shape, 4, 3, 1e-6, 10_000)
+  expect has_clearance(box, 3) and box.polygon == position
+}
+
 test "a slanted strip is settled within a thousand squares, though all of its middle ties" {
   strip = Polygon { outline: ring([(0, 0), (400, 300), (394, 308), (-6, 8)]) }
   expect has_clearance(largest_circle([strip], 1e-9, 1000), 5)
@@ -163,6 +173,29 @@ fn check_tangles(seed: u32, budget: Int) {
 
 test "the rules hold for tangled shapes, at any budget" (seed: u32, budget: u8) {
   check_tangles(seed, budget)
+}
+
+// The rivals here are each polygon's own best spot.
+test "the rules hold for many polygons, and none has a spot that beats the gap" (
+  seed: u32,
+  budget: u8,
+) {
+  var rng = random.new(seed)
+  shape = List.filled_by(rng.between(4, 12), _ => {
+    samples.moved(samples.tangle(edit rng, max_vertices: 5), 0.5 + rng.float(), 0)
+  })
+
+  figure = samples.any_figure(edit rng)
+  check_rules(shape, figure, 0.01, budget, edit rng)
+  spot = largest(shape, figure, 0.01, budget) catch :no_interior { return }
+  for polygon in shape {
+    alone = largest([polygon], figure, 0.001, 100) catch :no_interior {
+      expect cells.roomy_point(polygon) is none
+      continue
+    }
+
+    expect not exact.fits(polygon, figure, spot.clearance + spot.gap, alone.anchor)
+  }
 }
 
 test "a longer search is no worse when many squares tie" { check_tangles(131075, 40) }

@@ -22,7 +22,13 @@ pub fn run(regions: [Region], tolerance: F64, budget: Int) -> Outcome {
   claim Region.examine.calls.size == result.squares_examined
   claim if result.ending == :out_of_budget { budget - result.squares_examined < 4 }
   claim (result.ending == :within_tolerance) == (result.gap <= tolerance)
-  claim any Frontier.gap returned gap { identical(gap, result.gap) }
+
+  // The gap speaks for every point of every region, and is measured from the spot that's returned.
+  claim any Frontier.gap(frontier) returned gap {
+    covers_all(frontier, regions)
+      and identical(gap, result.gap)
+      and identical(frontier.best, result.best)
+  }
 
   var frontier = cover(regions, tolerance), squares_examined = 0, ending = Ending.within_tolerance
   while frontier.most_promising() is some(square) {
@@ -43,8 +49,6 @@ pub fn run(regions: [Region], tolerance: F64, budget: Int) -> Outcome {
     squares_examined += 4
   }
 
-  // So the gap speaks for every point of every region.
-  prove covers_all(frontier, regions)
   Outcome { best: frontier.best, gap: frontier.gap(), squares_examined, ending }
 }
 
