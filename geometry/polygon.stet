@@ -11,7 +11,9 @@ type Place = inside | on_ring | outside
 // Whether the point is strictly inside the outline and strictly outside every hole. Where a ring
 // crosses itself, the parts that it goes round an even number of times are outside it.
 pub fn Polygon.contains(self, point: Point) -> Bool {
-  locate(point, @outline) == :inside and @holes.all(hole => locate(point, hole) == :outside)
+  point.is_finite()
+    and locate(point, @outline) == :inside
+    and @holes.all(hole => locate(point, hole) == :outside)
 }
 
 // Returns the edge that leaves a ring's vertex.

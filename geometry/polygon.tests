@@ -11,6 +11,12 @@ test "the inside leaves out the edges and the holes" {
   }
 }
 
+test "a point that isn't a pair of finite numbers isn't inside" {
+  triangle = Polygon { outline: ring([(0, 0), (4, 0), (0, 3)]) }
+  bad = each(F64.nan(), F64.infinity(), -F64.infinity())
+  expect not triangle.contains(vec2(bad, 1.0)) and not triangle.contains(vec2(1.0, bad))
+}
+
 test "a point in two holes, or in a hole that sticks out, isn't inside" {
   holes: List<List<Point>> = [rectangle(1, 1, 5, 5), rectangle(3, 3, 12, 6)]
   polygon = Polygon { outline: rectangle(0, 0, 9, 9), holes }
