@@ -5,7 +5,7 @@ pub module
 
 import vectors { vec2 }
 import ./geometry/figure { Figure }
-import ./geometry/plane { max_magnitude }
+import ./geometry/plane { are_in_range, max_magnitude }
 import ./geometry/polygon as polygons
 import ./search/region { Region }
 import ./search/search
@@ -100,16 +100,21 @@ spec fn keeps_promises(spot: Spot, shape: [Polygon], tolerance: F64, budget: Int
     and (spot.ending != :out_of_budget or budget - spot.squares_examined < 4)
 }
 
-// Each polygon in which a first point can be found has its region in the list.
+// Each polygon in which a first point can be found has its region in the list, and that region's
+// first square holds all of its inside.
 spec fn are_regions_of(regions: [Region], shape: [Polygon], figure: Figure) -> Bool {
   every index in 0..shape.size {
     if Region.of(shape, index, figure) returns some(region) {
-      any listed in regions { identical(listed, region) }
+      (any listed in regions { identical(listed, region) }) and every point: Point {
+        if shape[index].contains(point) { region.cover().holds(point) }
+      }
     }
   }
 }
 
 fn find_spot(shape: [Polygon], figure: Figure, tolerance: F64, budget: Int) -> Spot fails Problem {
+  proved require figure.is_sound()
+
   claim if succeeds { keeps_promises(result, shape, tolerance, budget) }
   claim if succeeds {
     identical(vec2(result.width, result.height), figure.extent(result.clearance))
@@ -161,7 +166,13 @@ fn find_spot(shape: [Polygon], figure: Figure, tolerance: F64, budget: Int) -> S
   }
 }
 
+spec fn has_sound_points(polygon: Polygon) -> Bool {
+  are_in_range(polygon.outline) and every hole in polygon.holes { are_in_range(hole) }
+}
+
 fn first_bad_point(shape: [Polygon]) -> Vertex? {
+  claim (result is none) == every polygon in shape { has_sound_points(polygon) }
+
   for polygon, rings in shape {
     if rings.outline.find_where(is_out_of_range) is some(index) {
       return Vertex { polygon, hole: none, index }

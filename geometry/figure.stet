@@ -3,13 +3,20 @@
 // size is its radius, and a box's is half of its longer side.
 
 import vectors { vec2 }
-import ./plane { Edge, Point, Rect }
+import ./plane { Edge, Point, Rect, is_in_range }
 
 // Anything shorter than this loses its precision when it's squared.
 const negligible_length = 1e-150
 
 // A box holds its width and height, scaled so that the longer one is 1.
 pub type Figure = circle | box(Point)
+
+pub spec fn Figure.is_sound(self) -> Bool {
+  match self {
+    :circle => true
+    :box(sides) => 1e-100 <= sides.x <= 1.0 and 1e-100 <= sides.y <= 1.0
+  }
+}
 
 // The width and height of the figure when it has this size.
 pub fn Figure.extent(self, size: F64) -> Point {
@@ -22,6 +29,11 @@ pub fn Figure.extent(self, size: F64) -> Point {
 // Returns a square that covers the bounds. For a box, it's square once the plane has been stretched
 // to make the box square, since distance then changes as fast along both of its sides.
 pub fn Figure.square_over(self, bounds: Rect) -> Rect {
+  claim identical(result.low, bounds.low)
+  claim if @is_sound() and is_in_range(bounds.low) and is_in_range(bounds.high) {
+    result.high.x >= bounds.high.x and result.high.y >= bounds.high.y
+  }
+
   sides = @extent(0.5)
   size = sides * (bounds.size() / sides).max_abs_component()
   Rect { low: bounds.low, high: bounds.high.max(bounds.low + size) }

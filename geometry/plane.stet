@@ -9,6 +9,14 @@ pub const max_magnitude = 1e100
 
 pub type Point = Vec2<F64>
 
+pub spec fn is_in_range(point: Point) -> Bool {
+  -1e100 <= point.x <= 1e100 and -1e100 <= point.y <= 1e100
+}
+
+pub spec fn are_in_range(points: [Point]) -> Bool {
+  every point in points { is_in_range(point) }
+}
+
 pub data Edge { start: Point, end: Point }
 
 // A rectangle whose sides are parallel to the axes. It includes its border.
@@ -27,8 +35,26 @@ pub fn Rect.union(self, other: Rect) -> Rect {
 }
 
 pub fn Rect.around(points: [Point]) -> Rect {
+  claim if are_in_range(points) {
+    every point in points { result.holds(point) }
+  }
+
+  claim if are_in_range(points) and points.size > 0 {
+    is_in_range(result.low) and is_in_range(result.high)
+  }
+
   var bounds = Rect.empty()
-  for point in points { bounds = bounds.union(Rect { low: point, high: point }) }
+  for done, point in points {
+    invariant if done == 0 { identical(bounds, Rect.empty()) }
+    invariant if are_in_range(points) and done > 0 {
+      is_in_range(bounds.low)
+        and is_in_range(bounds.high)
+        and every earlier in points[..done] { bounds.holds(earlier) }
+    }
+
+    bounds = bounds.union(Rect { low: point, high: point })
+  }
+
   bounds
 }
 

@@ -7,7 +7,7 @@
 import ../geometry/edge_tree { EdgeTree }
 import ../geometry/figure { Figure }
 import ../geometry/interior
-import ../geometry/plane { Edge, Point, Rect }
+import ../geometry/plane { Edge, Point, Rect, are_in_range }
 import ../geometry/polygon { Polygon }
 
 pub type Clearance = F64 where it >= 0.0 and it.is_finite()
@@ -30,6 +30,19 @@ pub type Region {
 
 // Returns none if the polygon has no inside.
 pub fn Region.of(polygons: [Polygon], polygon: Size, figure: Figure) -> Region? {
+  // Only the polygon's own points decide that, and not the figure or its place in the list.
+  claim (result is none)
+    == (polygons[polygon].outline.size < 3
+      or interior.find_point(EdgeTree.new(polygons[polygon])) is none)
+
+  claim if result is some(region)
+      and figure.is_sound()
+      and are_in_range(polygons[polygon].outline) {
+    every point: Point {
+      if polygons[polygon].contains(point) { region.cover().holds(point) }
+    }
+  }
+
   if polygons[polygon].outline.size < 3 { return none }
   tree = EdgeTree.new(polygons[polygon])
   start = try interior.find_point(tree)
