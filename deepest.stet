@@ -5,7 +5,7 @@ pub module
 
 import vectors { vec2 }
 import ./geometry/figure { Figure }
-import ./geometry/plane { are_in_range, max_magnitude }
+import ./geometry/plane { are_in_range, is_in_range, max_magnitude }
 import ./geometry/polygon as polygons
 import ./search/region { Region }
 import ./search/search
@@ -67,7 +67,8 @@ pub fn largest_circle(shape: [Polygon], tolerance: F64, budget: Int) -> Spot fai
   }
 
   claim before search.run(regions, _, _) { are_regions_of(regions, shape, :circle) }
-  claim if fails :no_interior { are_regions_of([], shape, :circle) }
+  claim if fails problem { is_true_of(problem, shape, :circle, tolerance, budget) }
+  claim never fails :bad_proportions
 
   find_spot(shape, :circle, tolerance, budget)
 }
@@ -84,7 +85,11 @@ pub fn largest_box(shape: [Polygon], width: F64, height: F64, tolerance: F64, bu
 
   spec box = Figure.box(vec2(width, height) / max(width, height))
   claim before search.run(regions, _, _) { are_regions_of(regions, shape, box) }
-  claim if fails :no_interior { are_regions_of([], shape, box) }
+  claim if fails problem { is_true_of(problem, shape, box, tolerance, budget) }
+  claim (fails :bad_proportions)
+    == not (0.0 < width < F64.infinity()
+      and 0.0 < height < F64.infinity()
+      and min(width, height) / max(width, height) >= 1e-100)
 
   sides = vec2(width, height) / max(width, height)
   is_sound = width > 0.0 and height > 0.0 and sides.is_finite()
@@ -93,11 +98,35 @@ pub fn largest_box(shape: [Polygon], width: F64, height: F64, tolerance: F64, bu
 }
 
 spec fn keeps_promises(spot: Spot, shape: [Polygon], tolerance: F64, budget: Int) -> Bool {
-  spot.polygon < shape.size
+  tolerance >= 0.0
+    and (every polygon in shape { has_sound_points(polygon) })
+    and spot.polygon < shape.size
     and shape[spot.polygon].contains(spot.anchor)
     and spot.squares_examined <= budget
     and (spot.ending == :within_tolerance) == (spot.gap <= tolerance)
     and (spot.ending != :out_of_budget or budget - spot.squares_examined < 4)
+}
+
+spec fn is_true_of(
+  problem: Problem,
+  shape: [Polygon],
+  figure: Figure,
+  tolerance: F64,
+  budget: Int,
+) -> Bool {
+  match problem {
+    :bad_point(vertex) => point_at(vertex, shape) is some(point) and not is_in_range(point)
+    :bad_tolerance => not (tolerance >= 0.0)
+    :bad_budget => budget < 0
+    :bad_proportions => true  // `largest_box` claims exactly when.
+    :no_interior => are_regions_of([], shape, figure)
+  }
+}
+
+spec fn point_at(vertex: Vertex, shape: [Polygon]) -> Point? {
+  polygon = try shape.get(vertex.polygon)
+  hole = vertex.hole else return polygon.outline.get(vertex.index)
+  (try polygon.holes.get(hole)).get(vertex.index)
 }
 
 // Each polygon in which a first point can be found has its region in the list, and that region's
@@ -121,7 +150,8 @@ fn find_spot(shape: [Polygon], figure: Figure, tolerance: F64, budget: Int) -> S
   }
 
   claim before search.run(regions, _, _) { are_regions_of(regions, shape, figure) }
-  claim if fails :no_interior { are_regions_of([], shape, figure) }
+  claim if fails problem { is_true_of(problem, shape, figure, tolerance, budget) }
+  claim never fails :bad_proportions
   claim if succeeds { Region.examine.calls.size == result.squares_examined }
   claim if succeeds {
     any search.run returned outcome {
@@ -172,6 +202,9 @@ spec fn has_sound_points(polygon: Polygon) -> Bool {
 
 fn first_bad_point(shape: [Polygon]) -> Vertex? {
   claim (result is none) == every polygon in shape { has_sound_points(polygon) }
+  claim if result is some(vertex) {
+    point_at(vertex, shape) is some(point) and not is_in_range(point)
+  }
 
   for polygon, rings in shape {
     if rings.outline.find_where(is_out_of_range) is some(index) {

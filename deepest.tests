@@ -102,8 +102,25 @@ test "a bad point is refused, with its place" {
   expect largest_circle(shape, 1, 9) fails :bad_point(Vertex { polygon: 0, hole: none, index: 3 })
 }
 
-expect "{Problem.bad_point(Vertex { polygon: 1, hole: 0, index: 2 })}"
-  == "point 2 of hole 0 of polygon 1 has a coordinate that isn't a number from -1e+100 to 1e+100"
+test "coordinates and proportions at their limits are accepted" {
+  vast = [Polygon { outline: rectangle(-1e100, -1e100, 1e100, 1e100) }]
+  expect has_clearance(largest_circle(vast, 1e90, 0), 1e100)
+  expect largest_box(vast, 1, 1e-100, 1e90, 40).anchor == vec2(0.0, 0.0)
+  side = each(5e-324, F64.max_value())
+  expect has_clearance(largest_box(vast, side, side, 1e90, 0), 1e100)
+}
+
+test "each refusal says why" {
+  expect "{Problem.bad_point(Vertex { polygon: 1, hole: 0, index: 2 })}"
+    == "point 2 of hole 0 of polygon 1 has a coordinate that isn't a number from -1e+100 to 1e+100"
+  expect "{Problem.bad_point(Vertex { polygon: 4, hole: none, index: 3 })}".starts_with(
+    "point 3 of the outline of polygon 4 "
+  )
+  expect "{Problem.bad_tolerance}" == "the tolerance has to be 0 or more"
+  expect "{Problem.bad_budget}" == "the budget has to be 0 or more"
+  expect "{Problem.bad_proportions}".starts_with("a box's sides have to be finite, positive")
+  expect "{Problem.no_interior}".starts_with("the shape has no inside")
+}
 
 test "a shape with no inside is refused" {
   expect largest_circle([], 1, 9) fails :no_interior
