@@ -62,6 +62,14 @@ test "a hole of one point keeps the circle away" {
   expect has_clearance(largest_circle([pinned], 1e-6, 10_000), 2.0 - F64(2).sqrt())
 }
 
+test "any two of many holes may overlap" {
+  var holes = List.filled_by(12, i => ring([(0.5 * F64(i) + 2.0, 0.5)]))
+  holes[each(0..12)] = rectangle(1, 1, 9, 9)
+  holes[each(0..12)] = rectangle(1, 1, 9, 9)
+  spot = largest_circle([Polygon { outline: rectangle(0, 0, 10, 10), holes }], 1e-3, 10_000)
+  expect has_clearance(spot, 2.0 - F64(2).sqrt())
+}
+
 test "a ring may be closed or open, and run either way" {
   open = ring([(0, 0), (4, 0), (0, 3)])
   outline = each(open.reversed(), open + [open[0]])
@@ -213,6 +221,11 @@ test "the rules hold for many polygons, and none has a spot that beats the gap" 
 
     expect not exact.fits(polygon, figure, spot.clearance + spot.gap, alone.anchor)
   }
+}
+
+test "the rules hold among many holes" (seed: u32, budget: u8) {
+  var rng = random.new(seed)
+  check_rules([samples.riddled(edit rng)], samples.any_figure(edit rng), 0.01, budget, edit rng)
 }
 
 test "a longer search is no worse when many squares tie" { check_tangles(131075, 40) }

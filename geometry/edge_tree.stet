@@ -26,13 +26,57 @@ data Run { ring: Size, first: Size, end: Size, bounds: Rect, shadow: Rect }
 
 pub data Nearest { edge: Edge, distance: F64 }
 
+spec fn ring_at(polygon: Polygon, ring: Int) -> [Point] {
+  if ring == 0 {
+    polygon.outline
+  } else if 1 <= ring <= polygon.holes.size {
+    polygon.holes[ring - 1]
+  } else {
+    []
+  }
+}
+
+spec fn is_edge_of(points: [Point], edge: Edge) -> Bool { is_early_edge(points, points.size, edge) }
+
+// Whether the edge leaves one of the ring's first `count` points.
+spec fn is_early_edge(points: [Point], count: Int, edge: Edge) -> Bool {
+  any vertex in 0..points.size {
+    vertex < count
+      and identical(edge.start, points[vertex])
+      and identical(edge.end, points[if vertex == points.size - 1 { 0 } else { vertex + 1 }])
+  }
+}
+
+spec fn is_filed(edges: [Edge], runs: [Run], ring: Int, edge: Edge) -> Bool {
+  any run in runs {
+    run.ring == ring and is_between(edges, run.first, run.end, edge)
+  }
+}
+
+spec fn is_between(edges: [Edge], first: Int, end: Int, edge: Edge) -> Bool {
+  any at in 0..edges.size { first <= at < end and identical(edges[at], edge) }
+}
+
 pub fn EdgeTree.new(polygon: Polygon) -> EdgeTree {
   require not polygon.outline.is_empty()
+
+  // Each edge is filed under its own ring's number, and nothing else is filed.
+  claim every ring: Size, edge: Edge {
+    is_filed(result.edges, result.runs, ring, edge) == is_edge_of(ring_at(polygon, ring), edge)
+  }
 
   var edges = List<Edge>(), runs = List<Run>()
   edges.reserve(polygon.outline.size + polygon.holes.sum(hole => hole.size))
   add_ring(edit edges, edit runs, outline_ring, polygon.outline)
-  for index, hole in polygon.holes { add_ring(edit edges, edit runs, index + 1, hole) }
+  for index, hole in polygon.holes {
+    invariant every run in runs { run.end <= edges.size }
+    invariant every ring: Size, edge: Edge {
+      is_filed(edges, runs, ring, edge)
+        == (ring <= index and is_edge_of(ring_at(polygon, ring), edge))
+    }
+
+    add_ring(edit edges, edit runs, index + 1, hole)
+  }
 
   // An outline's runs are already in an order that keeps neighbors together, but holes needn't be.
   if not polygon.holes.is_empty() { runs = in_curve_order(runs) }
@@ -42,8 +86,24 @@ pub fn EdgeTree.new(polygon: Polygon) -> EdgeTree {
 }
 
 fn add_ring(edit edges: List<Edge>, edit runs: List<Run>, ring: Size, points: [Point]) {
+  proved require every run in runs { run.end <= edges.size }
+
+  claim every run in runs { run.end <= edges.size }
+  claim every other: Size, edge: Edge {
+    is_filed(edges, runs, other, edge)
+      == (is_filed(old edges, old runs, other, edge)
+        or (other == ring and is_edge_of(points, edge)))
+  }
+
   left = Rect.around(points).low.x
   for start in 0..points.size by edges_per_run {
+    invariant every run in runs { run.end <= edges.size }
+    invariant every other: Size, edge: Edge {
+      is_filed(edges, runs, other, edge)
+        == (is_filed(old edges, old runs, other, edge)
+          or (other == ring and is_early_edge(points, start, edge)))
+    }
+
     first = edges.size
     var bounds = Rect.empty()
     for vertex in start..min(start + edges_per_run, points.size) {
@@ -58,6 +118,14 @@ fn add_ring(edit edges: List<Edge>, edit runs: List<Run>, ring: Size, points: [P
 }
 
 fn in_curve_order(runs: [Run]) -> List<Run> {
+  claim every run in runs {
+    any other in result { identical(run, other) }
+  }
+
+  claim every run in result {
+    any other in runs { identical(run, other) }
+  }
+
   var all = Rect.empty()
   for run in runs { all = all.union(run.bounds) }
 

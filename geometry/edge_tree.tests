@@ -18,9 +18,19 @@ test "the tree and the polygon agree on what's inside" (seed: u32) {
   }
 }
 
+test "the tree and the polygon agree among many holes that overlap" (seed: u32) {
+  var rng = random.new(seed)
+  polygon = samples.riddled(edit rng)
+  tree = EdgeTree.new(polygon)
+  for _ in 0..100 {
+    point = vec2(rng.float(), rng.float()) * 8.0
+    expect tree.contains(point) == polygon.contains(point)
+  }
+}
+
 test "the tree finds as near an edge as trying them all does" (seed: u32) {
   var rng = random.new(seed)
-  polygon = any_polygon(edit rng)
+  polygon = each(any_polygon(edit rng), samples.riddled(edit rng))
   tree = EdgeTree.new(polygon)
   figure = each(Figure.circle, :box(vec2(1.0, 0.25)))
   edges = exact.all_sides(polygon).map(((start, end)) => Edge { start, end })

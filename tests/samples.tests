@@ -37,6 +37,16 @@ pub fn crowded(edit rng: random.Rng) -> Polygon {
   Polygon { outline, holes: List.filled_by(rng.between(3, 9), _ => grid_ring(edit rng, 3)) }
 }
 
+// A square with up to 40 small holes, which overlap in twos and threes and still leave some inside.
+pub fn riddled(edit rng: random.Rng) -> Polygon {
+  holes = List.filled_by(rng.between(4, 40), _ => {
+    corner = vec2(F64(rng.below(7)), F64(rng.below(7)))
+    grid_ring(edit rng, rng.between(1, 12)).map(point => corner + point / 4.0)
+  })
+
+  Polygon { outline: rectangle(0, 0, 8, 8), holes }
+}
+
 fn grid_ring(edit rng: random.Rng, size: Size) -> List<Point> {
   List.filled_by(size, _ => vec2(F64(rng.below(9)), F64(rng.below(9))))
 }
