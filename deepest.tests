@@ -89,6 +89,33 @@ test "the size to draw is one that fits, even when the budget runs out" {
   expect box.ending == :out_of_budget and 0.99 < box.width <= 1.5 and box.height <= 1.0
 }
 
+test "a tolerance of 0 doesn't spend the budget on rounding, far from the origin" {
+  plot = Polygon { outline: ring([(500000, 5400000), (500005, 5400000), (500001, 5400003)]) }
+  spot = largest_circle([plot], 0, 2000)
+  expect spot.ending == :out_of_precision and spot.squares_examined <= 200 and spot.gap < 3e-9
+}
+
+// A triangle's incircle has a formula, so this knows the answer without a search.
+test "a tolerance of 0 ends within rounding of a triangle's incircle, at any scale" (seed: u32) {
+  var rng = random.new(seed)
+  scale = [1.0, 1e-100, 1e80][rng.below(3)]
+  offset = vec2(1.0, -1.0).map(sign => sign * scale * [0.0, 7e3, -5e6, 3e12][rng.below(4)])
+  corners = ring([(0, 0), (4, 1), (1, 3)])
+    .map(corner => (corner + vec2(rng.float(), rng.float())) * scale + offset)
+  (first, second) = (corners[1] - corners[0], corners[2] - corners[0])
+  radius = first.cross(second) / (first.length() + second.length() + (second - first).length())
+  circle = largest_circle([Polygon { outline: corners }], 0, 4000)
+  expect circle.clearance <= radius <= circle.clearance + circle.gap
+
+  figure = samples.any_figure(edit rng)
+  spot = largest([Polygon { outline: corners }], figure, 0, 4000)
+  shorter_side = if figure is :box(sides) { min(sides.x, sides.y) } else { 1.0 }
+
+  // NOTES.md gives these two shares, of the triangle's size and of its coordinates.
+  rounding = (2.1e-14 * 5.0 * scale + 7e-16 * offset.max_abs_component()) / shorter_side
+  expect spot.ending == :out_of_precision and spot.gap <= rounding
+}
+
 test "bad settings are refused" {
   expect largest_circle([frame()], each(-1.0, F64.nan()), 9) fails :bad_tolerance
   expect largest_circle([frame()], 1, each(-1, Int.min_value())) fails :bad_budget

@@ -114,6 +114,7 @@ pub fn Frontier.split(edit self, parts: [Square]) {
 // By how much a point in any square, open or discarded, could beat the best.
 pub fn Frontier.gap(self) -> F64 {
   claim (result <= @tolerance) == (@most_promising() is none)
+  claim if @most_promising() is some(square) { result == @lead_of(square.ceiling) }
   claim every entry in @open.items() { @lead_of(entry.square.ceiling) <= result }
   claim every square in @discarded { @lead_of(square.ceiling) <= result }
 

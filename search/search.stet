@@ -23,6 +23,19 @@ pub fn run(regions: [Region], tolerance: F64, budget: Int) -> Outcome {
   claim if result.ending == :out_of_budget { budget - result.squares_examined < 4 }
   claim (result.ending == :within_tolerance) == (result.gap <= tolerance)
 
+  // It never splits a square whose lead is only rounding, and never blames rounding for more.
+  claim before split(frontier, region, square) {
+    not (frontier.lead_of(square.ceiling) <= region.resolution())
+  }
+
+  claim if result.ending == :out_of_budget {
+    any region in regions { not (result.gap <= region.resolution()) }
+  }
+
+  claim if result.ending == :out_of_precision {
+    any region in regions { result.gap <= region.resolution() }
+  }
+
   // The gap speaks for every point of every region, and is measured from the spot that's returned.
   claim any Frontier.gap(frontier) returned gap {
     covers_all(frontier, regions)
