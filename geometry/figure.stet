@@ -41,9 +41,24 @@ pub fn Figure.square_over(self, bounds: Rect) -> Rect {
 
 // The size that the figure needs, to reach this far from its center.
 pub inline fn Figure.length_of(self, offset: Point) -> F64 {
+  claim if @is_sound() and 0.0 <= offset.x <= 1e25 and 0.0 <= offset.y <= 1e25 {
+    (offset.x < 1e-20 or result >= offset.x * 0.6)
+      and (offset.y < 1e-20 or result >= offset.y * 0.6)
+  }
+
   match self {
     :circle => offset.length()
-    :box(sides) => max(offset.x.abs() / sides.x, offset.y.abs() / sides.y)
+    :box(sides) => {
+      prove if @is_sound() and 0.0 <= offset.x <= 1e25 {
+        offset.x.abs() / sides.x >= offset.x >= offset.x * 0.6
+      }
+
+      prove if @is_sound() and 0.0 <= offset.y <= 1e25 {
+        offset.y.abs() / sides.y >= offset.y >= offset.y * 0.6
+      }
+
+      max(offset.x.abs() / sides.x, offset.y.abs() / sides.y)
+    }
   }
 }
 

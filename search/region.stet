@@ -12,6 +12,7 @@ import ../geometry/polygon { Polygon }
 
 pub type Clearance = F64 where it >= 0.0 and it.is_finite()
 pub type Ceiling = F64 where it.is_finite()
+type Allowance = F64 where it > 0.0 and it.is_finite()
 
 // A point that's strictly inside the polygon at that position in the caller's list.
 pub data Candidate { polygon: Size, anchor: Point, clearance: Clearance }
@@ -25,7 +26,7 @@ pub type Region {
   tree: EdgeTree,
   outline_bounds: Rect,
   start: Point,
-  rounding_error: F64,
+  rounding_error: Allowance,
 }
 
 // Returns none if the polygon has no inside.
@@ -63,8 +64,30 @@ pub fn Region.ceiling(self) -> F64 {
 // A gap this small is only rounding, in the distances or in the coordinates of a square's center,
 // so splitting can't be relied on to close it.
 pub fn Region.resolution(self) -> F64 {
+  // It's never finer than the spacing of F64s at the corners of the first square. The prover can't
+  // follow a square root's rounding over all of F64's range, so the rest of that is only tested.
+  spec farthest = max(@cover().low.max_abs_component(), @cover().high.max_abs_component())
+  claim if @figure.is_sound() and 1e-20 <= farthest <= 1e25 { result >= F64.epsilon() * farthest }
+
   magnitude = @cover().low.abs().max(@cover().high.abs())
+  prove if farthest <= 1e25 {
+    0.0 <= magnitude.x <= farthest
+      and 0.0 <= magnitude.y <= farthest
+      and (magnitude.x == farthest or magnitude.y == farthest)
+  }
+
+  proof outweighs_spacing(farthest, @figure.length_of(magnitude), @rounding_error)
   4.0 * @rounding_error + 2.0 * F64.epsilon() * @figure.length_of(magnitude)
+}
+
+proof fn outweighs_spacing(coordinate: F64, length: F64, error: Allowance) {
+  claim if 1e-20 <= coordinate <= 1e25 and length >= coordinate * 0.6 {
+    4.0 * error + 2.0 * F64.epsilon() * length >= F64.epsilon() * coordinate
+  }
+
+  prove if 1e-20 <= coordinate <= 1e25 {
+    2.0 * F64.epsilon() * (coordinate * 0.6) >= F64.epsilon() * coordinate
+  }
 }
 
 pub fn Region.first_candidate(self) -> Candidate {
