@@ -1,0 +1,69 @@
+// Runs the package as a user would, on shapes too large for a plain test. Each has a known answer,
+// which depends on a polygon, hole or edge near the end of a long list.
+
+import deepest { Point, Polygon, Spot }
+import math { tau }
+import vectors { vec2 }
+
+// More than 16 bits can count.
+const many = 70_000
+
+type WrongAnswer { shape: Text, spot: Spot }
+
+WrongAnswer is Shown {
+  fn text(self) -> Text { "wrong answer for the {@shape}: {@spot}" }
+}
+
+fn square(left: F64, bottom: F64, side: F64) -> List<Point> {
+  (right, top) = (left + side, bottom + side)
+  [vec2(left, bottom), vec2(right, bottom), vec2(right, top), vec2(left, top)]
+}
+
+fn check(name: Str, shape: [Polygon], radius: F64, half_side: F64) {
+  circle = deepest.largest_circle(shape, 1e-4, 100_000)
+  box = deepest.largest_box(shape, 1, 1, 1e-4, 100_000)
+  for (spot, best) in [(circle, radius), (box, half_side)] {
+    is_right =
+      spot.ending == :within_tolerance and spot.width / 2.0 <= best <= spot.clearance + spot.gap
+    if not is_right { fail WrongAnswer { shape: name, spot } }
+  }
+}
+
+fn check_islands() {
+  var islands = List.filled_by(many, i => Polygon { outline: square(2.0 * F64(i), 0, 1) })
+  islands.push(Polygon { outline: [vec2(0.0, 2.0), vec2(12.0, 2.0), vec2(0.0, 8.0)] })
+  check("islands", islands, 9.0 - F64(45).sqrt(), 2)
+}
+
+// Were two holes taken for one ring, they'd cancel out where they overlap. So each of the small
+// holes lies within the first, and the last one halves the room that's left.
+fn check_holes() {
+  var holes: List<List<Point>> = [square(0, 0, 100)]
+  for i in 0..many {
+    holes.push(square(F64(i % 280) * 0.35 + 1.0, F64(i / 280) * 0.35 + 1.0, 0.3))
+  }
+
+  holes.push(square(110, 0, 100))
+  outline: List<Point> = [vec2(0.0, 0.0), vec2(120.0, 0.0), vec2(120.0, 100.0), vec2(0.0, 100.0)]
+  check("holes", [Polygon { outline, holes }], 5, 5)
+}
+
+// One vertex, near the end of the ring, is pulled in to the center.
+fn check_edges() {
+  var outline = List.filled_by(1_000_000, i => {
+    angle = tau * F64(i) / 1e6
+    vec2(angle.cos(), angle.sin()) * 1000.0
+  })
+
+  outline[999_999] = vec2(0.0, 0.0)
+  spot = deepest.largest_circle([Polygon { outline }], 1, 100_000)
+  if spot.ending != :within_tolerance or not (499.0 <= spot.clearance <= 500.0) {
+    fail WrongAnswer { shape: "edges", spot }
+  }
+}
+
+fn main() {
+  check_islands()
+  check_holes()
+  check_edges()
+}
