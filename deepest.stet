@@ -62,6 +62,11 @@ Problem is Shown {
 // few.
 pub fn largest_circle(shape: [Polygon], tolerance: F64, budget: Int) -> Spot fails Problem {
   claim if succeeds { keeps_promises(result, shape, tolerance, budget) }
+  claim if succeeds { Region.examine.calls.size == result.squares_examined }
+  claim if succeeds {
+    any search.run returned outcome { reports(result, outcome) }
+  }
+
   claim if succeeds {
     identical(result.width, result.clearance * 2.0) and identical(result.height, result.width)
   }
@@ -78,6 +83,11 @@ pub fn largest_circle(shape: [Polygon], tolerance: F64, budget: Int) -> Spot fai
 pub fn largest_box(shape: [Polygon], width: F64, height: F64, tolerance: F64, budget: Int) -> Spot
     fails Problem {
   claim if succeeds { keeps_promises(result, shape, tolerance, budget) }
+  claim if succeeds { Region.examine.calls.size == result.squares_examined }
+  claim if succeeds {
+    any search.run returned outcome { reports(result, outcome) }
+  }
+
   claim if succeeds {
     identical(result.width, width / max(width, height) * result.clearance * 2.0)
       and identical(result.height, height / max(width, height) * result.clearance * 2.0)
@@ -102,9 +112,20 @@ spec fn keeps_promises(spot: Spot, shape: [Polygon], tolerance: F64, budget: Int
     and (every polygon in shape { has_sound_points(polygon) })
     and spot.polygon < shape.size
     and shape[spot.polygon].contains(spot.anchor)
+    and spot.clearance >= 0.0
+    and spot.gap >= 0.0
     and spot.squares_examined <= budget
     and (spot.ending == :within_tolerance) == (spot.gap <= tolerance)
     and (spot.ending != :out_of_budget or budget - spot.squares_examined < 4)
+}
+
+// The caller is told just what the search found.
+spec fn reports(spot: Spot, outcome: search.Outcome) -> Bool {
+  identical(spot.anchor, outcome.best.anchor)
+    and spot.polygon == outcome.best.polygon
+    and identical(spot.clearance, outcome.best.clearance)
+    and identical(spot.gap, outcome.gap)
+    and spot.ending == outcome.ending
 }
 
 spec fn is_true_of(
@@ -154,9 +175,7 @@ fn find_spot(shape: [Polygon], figure: Figure, tolerance: F64, budget: Int) -> S
   claim never fails :bad_proportions
   claim if succeeds { Region.examine.calls.size == result.squares_examined }
   claim if succeeds {
-    any search.run returned outcome {
-      identical(outcome.gap, result.gap) and outcome.best.clearance == result.clearance
-    }
+    any search.run returned outcome { reports(result, outcome) }
   }
 
   if tolerance.is_nan() or tolerance < 0.0 { fail :bad_tolerance }

@@ -45,6 +45,16 @@ test "the best polygon is found wherever it is in a long list" {
   expect has_clearance(box, 3) and box.polygon == position
 }
 
+test "with no budget, the best of the polygons' first points is chosen" {
+  shape = [1.0, 2.0, 9.0, 3.0].map(side => Polygon { outline: rectangle(0, 0, side, side) })
+  spot = largest_circle(each(shape, shape.reversed()), 1e-9, 0)
+  expect has_clearance(spot, 4.5)
+}
+
+test "of polygons that tie, the first is chosen" {
+  expect largest_circle([frame(), frame(), frame()], 1e-3, each(0, 10_000)).polygon == 0
+}
+
 test "a slanted strip is settled within a thousand squares, though all of its middle ties" {
   strip = Polygon { outline: ring([(0, 0), (400, 300), (394, 308), (-6, 8)]) }
   expect has_clearance(largest_circle([strip], 1e-9, 1000), 5)

@@ -55,6 +55,10 @@ pub fn Frontier.new(first: Candidate, tolerance: F64) -> Frontier {
 // On a tie, the earlier candidate stays.
 pub fn Frontier.offer(edit self, candidate: Candidate) {
   claim @best.clearance == max(old @best.clearance, candidate.clearance)
+  claim identical(
+    @best,
+    if candidate.clearance > old @best.clearance { candidate } else { old @best },
+  )
   claim identical(self, Frontier { ..old self, best: @best })
 
   if candidate.clearance > @best.clearance { @best = candidate }

@@ -29,6 +29,16 @@ pub type Region {
   rounding_error: Allowance,
 }
 
+// The candidate's clearance was measured in this region, at its own anchor.
+pub spec fn Region.vouches_for(self, candidate: Candidate) -> Bool {
+  opaque
+
+  candidate.polygon == @polygon
+    and if @tree.nearest(candidate.anchor, @figure) returns nearest {
+      candidate.clearance == max(nearest.distance - @rounding_error, 0.0)
+    }
+}
+
 // Returns none if the polygon has no inside.
 pub fn Region.of(polygons: [Polygon], polygon: Size, figure: Figure) -> Region? {
   // Only the polygon's own points decide that, and not the figure or its place in the list.
@@ -91,6 +101,8 @@ proof fn outweighs_spacing(coordinate: F64, length: F64, error: Allowance) {
 }
 
 pub fn Region.first_candidate(self) -> Candidate {
+  claim @vouches_for(result)
+
   @candidate(@start, @tree.nearest(@start, @figure).distance)
 }
 
@@ -100,6 +112,8 @@ fn Region.candidate(self, anchor: Point, distance: F64) -> Candidate {
 
 // `to_beat` is the best clearance so far. It only saves work on squares that can't beat it.
 pub fn Region.examine(self, square: Rect, to_beat: F64) -> Finding {
+  claim if result.candidate is some(found) { @vouches_for(found) }
+
   center = square.center()
   nearest = @tree.nearest(center, @figure)
   is_inside = @tree.contains(center)

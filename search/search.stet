@@ -23,6 +23,11 @@ pub fn run(regions: [Region], tolerance: F64, budget: Int) -> Outcome {
   claim if result.ending == :out_of_budget { budget - result.squares_examined < 4 }
   claim (result.ending == :within_tolerance) == (result.gap <= tolerance)
 
+  claim result.gap >= 0.0
+
+  // The best spot was measured where it is.
+  claim any region in regions { region.vouches_for(result.best) }
+
   // It never splits a square whose lead is only rounding, and never blames rounding for more.
   claim before split(frontier, region, square) {
     not (frontier.lead_of(square.ceiling) <= region.resolution())
@@ -46,6 +51,7 @@ pub fn run(regions: [Region], tolerance: F64, budget: Int) -> Outcome {
   var frontier = cover(regions, tolerance), squares_examined = 0, ending = Ending.within_tolerance
   while frontier.most_promising() is some(square) {
     invariant covers_all(frontier, regions)
+    invariant any region in regions { region.vouches_for(frontier.best) }
 
     region = regions[square.region]
     if frontier.lead_of(square.ceiling) <= region.resolution() {
@@ -77,6 +83,7 @@ spec fn covers_all(frontier: Frontier, regions: [Region]) -> Bool {
 // their ceilings come from the regions' bounds.
 fn cover(regions: [Region], tolerance: F64) -> Frontier {
   claim covers_all(result, regions)
+  claim any region in regions { region.vouches_for(result.best) }
 
   var frontier = Frontier.new(regions[0].first_candidate(), tolerance)
   for region in regions[1..] { frontier.offer(region.first_candidate()) }
@@ -93,6 +100,7 @@ fn split(edit frontier: Frontier, region: Region, square: Square) {
   proved require identical(frontier.next_square(), some(square))
 
   claim Region.examine.calls.size == 4
+  claim identical(frontier.best, old frontier.best) or region.vouches_for(frontier.best)
   claim every place: Place {
     if (old frontier).covers(place) { frontier.covers(place) }
   }
