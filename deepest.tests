@@ -274,3 +274,12 @@ test "the rules hold at the ends of F64's range and precision" (seed: u32) {
   figures = [samples.any_figure(edit rng), :box(vec2(1.0, 1e-9)), :box(vec2(1e-100, 1.0))]
   check_rules(shape, figures[rng.below(3)], scale / 1000.0, 200, edit rng)
 }
+
+test "the rules hold when one polygon mixes huge and tiny coordinates" (seed: u32) {
+  var rng = random.new(seed)
+  scales = [1.0, 5e-324, 1e-160, 1e-150, 1e-17, 1e16, 1e99, -1.0, -1e99]
+  palette = List.filled_by(3, _ => scales[rng.below(scales.size)])
+  shape = List.filled_by(rng.between(1, 2), _ => samples.scrambled(edit rng, palette))
+  figures = [samples.any_figure(edit rng), :box(vec2(1.0, 1e-9)), :box(vec2(1e-99, 1.0))]
+  check_rules(shape, figures[rng.below(3)], 0, 40, edit rng)
+}

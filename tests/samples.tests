@@ -47,6 +47,20 @@ pub fn riddled(edit rng: random.Rng) -> Polygon {
   Polygon { outline: rectangle(0, 0, 8, 8), holes }
 }
 
+// A tangle in which each coordinate is multiplied by its own choice of these scales.
+pub fn scrambled(edit rng: random.Rng, scales: [F64]) -> Polygon {
+  var polygon = tangle(edit rng)
+  scramble(edit polygon.outline, edit rng, scales)
+  for edit hole in polygon.holes { scramble(edit hole, edit rng, scales) }
+  polygon
+}
+
+fn scramble(edit points: List<Point>, edit rng: random.Rng, scales: [F64]) {
+  for edit point in points {
+    point = point * vec2(scales[rng.below(scales.size)], scales[rng.below(scales.size)])
+  }
+}
+
 fn grid_ring(edit rng: random.Rng, size: Size) -> List<Point> {
   List.filled_by(size, _ => vec2(F64(rng.below(9)), F64(rng.below(9))))
 }
