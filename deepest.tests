@@ -167,6 +167,14 @@ test "each refusal says why" {
   expect "{Problem.no_interior}".starts_with("the shape has no inside")
 }
 
+test "a shape with room isn't refused because one of its holes is far away" {
+  bow_tie = ring([(0, 0), (4, 4), (0, 4), (4, 0)])
+  var rng = random.new(1)
+  shape = [Polygon { outline: bow_tie, holes: [ring([(1e18, 1e18)])] }]
+  expect largest_circle(shape, 0.01, 100) succeeds
+  check_rules(shape, :circle, 0.01, 100, edit rng)
+}
+
 test "a shape with no inside is refused" {
   expect largest_circle([], 1, 9) fails :no_interior
   expect largest_circle([Polygon { outline: rectangle(0, 0, 5, 0) }], 1, 9) fails :no_interior

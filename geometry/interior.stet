@@ -27,7 +27,6 @@ pub fn find_point(tree: EdgeTree) -> Point? {
 }
 
 fn find_point_in_bands(tree: EdgeTree) -> Point? {
-  noise = Figure.circle.rounding_error(tree.bounds())
   var bands = Heap.of(bands_between_vertices(tree), is_taller)
   while bands.pop(is_taller) is some(band) {
     crossings = scan(tree, band.middle())
@@ -36,9 +35,7 @@ fn find_point_in_bands(tree: EdgeTree) -> Point? {
     // If any edges cross within the band, then two that are neighbors on this line do.
     var cuts = List<F64>()
     for i in 1..crossings.size {
-      if meeting_level(crossings[i - 1].edge, crossings[i].edge, band, noise) is some(y) {
-        cuts.push(y)
-      }
+      if meeting_level(crossings[i - 1].edge, crossings[i].edge, band) is some(y) { cuts.push(y) }
     }
 
     if cuts.is_empty() { continue }
@@ -67,10 +64,14 @@ fn bands_between(take levels: List<F64>) -> List<Band> {
 // Returns the level at which two edges cross within a band. Edges that stay within the noise of
 // each other at either end don't count, or a ring that doubles back on itself would be cut without
 // end.
-fn meeting_level(a: Edge, b: Edge, band: Band, noise: F64) -> F64? {
+fn meeting_level(a: Edge, b: Edge, band: Band) -> F64? {
   below = x_at(a, band.bottom) - x_at(b, band.bottom)
   above = x_at(a, band.top) - x_at(b, band.top)
-  if min(below, above) >= -noise or max(below, above) <= noise { return none }
+  swing = min(-min(below, above), max(below, above))
+  if swing <= 0.0 { return none }
+
+  // Only these two edges set the noise, or a distant hole could hide every crossing.
+  if swing <= Figure.circle.rounding_error(a.bounds().union(b.bounds())) { return none }
   y = band.bottom + (band.top - band.bottom) * (below / (below - above))
   if band.bottom < y < band.top { y } else { none }
 }

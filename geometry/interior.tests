@@ -32,6 +32,21 @@ test "a point is found when holes leave only a chink between their crossing edge
   expect finds_inside(Polygon { outline: rectangle(0, 0, 10, 10), holes })
 }
 
+test "a distant hole doesn't hide an inside that only shows once a band is cut" {
+  bow_tie = ring([(0, 0), (4, 4), (0, 4), (4, 0)])
+  far = each(1e18, -1e100)
+  expect finds_inside(Polygon { outline: bow_tie, holes: [ring([(far, far)])] })
+}
+
+test "edges cut a band where they cross, but not where they only differ by rounding" {
+  band = Band { bottom: 0, top: 4 }
+  rising = Edge { start: vec2(0.0, 0.0), end: vec2(4.0, 4.0) }
+  expect meeting_level(rising, Edge { start: vec2(1.0, 0.0), end: vec2(1.0, 4.0) }, band) == 1.0
+  expect meeting_level(rising, Edge { start: vec2(1.0, 0.0), end: vec2(9.0, 4.0) }, band) is none
+  twin = Edge { start: vec2(1e-15, 0.0), end: vec2(4.0 - 1e-15, 4.0) }
+  expect meeting_level(rising, twin, band) is none
+}
+
 test "a sliver that's a trillion times as long as it's wide has a point" {
   expect finds_inside(Polygon { outline: ring([(0, 0), (1, 1), (1, 1.0 + 1e-12)]) })
 }
