@@ -59,6 +59,14 @@ test "holes that come in no order are still indexed by where they are" {
   expect tree.nodes[128..192].sum(node => node.span()) / 64.0 < 12.0
 }
 
+test "a question about a small area reads only a few of many edges" {
+  tree = EdgeTree.new(Polygon { outline: samples.round(4096, 100) })
+  corner = each(vec2(70.0, 70.0), vec2(-71.0, -71.0))
+  var visited = 0
+  tree.each_near(Rect { low: corner, high: corner + vec2(1.0, 1.0) }, (_, _) => visited += 1)
+  expect 0 < visited <= 32
+}
+
 test "a polygon that's all one point can be indexed" {
   point = vec2(2.0, 2.0)
   tree = EdgeTree.new(Polygon { outline: [point], holes: [[], [point]] })

@@ -43,3 +43,17 @@ test "a distance is within half of the rounding error of the exact one" (seed: u
     expect not clears(figure, distance + error, points[2], side)
   }
 }
+
+test "the rounding error is a share of the area's size, plus a floor that it never falls below" {
+  size = F64(1).ldexp(each(-500, -450, -449, 0, 300))
+  error =
+    Figure.box(vec2(1.0, 1.0)).rounding_error(Rect { low: vec2(0.0, 0.0), high: vec2(size, size) })
+  expect 3e-15 * size + 1.9e-150 <= error <= 4e-15 * size + 2.1e-150
+}
+
+test "a length is the same in all four directions" {
+  offset = vec2(each(3.0, -3.0), each(4.0, -4.0))
+  expect Figure.circle.length_of(offset) == 5.0
+  expect Figure.box(vec2(1.0, 0.5)).length_of(offset) == 8.0
+  expect Figure.box(vec2(0.5, 1.0)).length_of(offset) == 6.0
+}

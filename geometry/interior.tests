@@ -15,6 +15,17 @@ test "a frame's point is in the middle of its wider side" {
   expect point_in(frame) == vec2(8.0, 5.0)
 }
 
+test "the widest stretch is chosen, wherever it comes on the line" {
+  holes: List<List<Point>> = [rectangle(11, 1, 12, 9), rectangle(16, 1, 18, 9)]
+  expect point_in(Polygon { outline: rectangle(10, 0, 20, 10), holes }) == vec2(14.0, 5.0)
+}
+
+test "a point is found in the shortest of a thousand bands" {
+  left = List.filled_by(1000, i => vec2(-F64(i % 2), F64(i)))
+  outline = left + ring([(9, 999), (9, -0.5), (0, -0.5)])
+  expect finds_inside(Polygon { outline, holes: [rectangle(-2, 0, 10, 1000)] })
+}
+
 test "a point is found when the middle line only meets a vertex or runs along an edge" {
   expect finds_inside(Polygon { outline: ring([(0, 0), (4, 4), (0, 4), (4, 0)]) })
   expect finds_inside(Polygon { outline: ring([(0, 0), (2, 0), (2, 1), (0, 1), (0, 2)]) })

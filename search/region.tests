@@ -31,6 +31,13 @@ test "a square that's clear of the polygon can hold nothing, even for a long box
   expect finding.ceiling < 0.0 and finding.candidate is none
 }
 
+test "a square that's off a strip's middle still yields a point on that middle" {
+  region = region_of(Polygon { outline: rectangle(0, 0, 100, 10) }, :circle)
+  finding = region.examine(Rect { low: vec2(40.0, 2.0), high: vec2(44.0, 6.0) }, 0)
+  expect finding.candidate is some(found) and found.anchor.y.is_near(5, 1e-12)
+  expect finding.ceiling.is_near(5, 1e-12)
+}
+
 // It goes down one path of ever smaller squares. Their corners are the likeliest to break a
 // ceiling.
 test "candidates fit, and no point in a square beats its ceiling" (seed: u32) {
