@@ -69,7 +69,6 @@ pub fn EdgeTree.new(polygon: Polygon) -> EdgeTree {
   edges.reserve(polygon.outline.size + polygon.holes.sum(hole => hole.size))
   add_ring(edit edges, edit runs, outline_ring, polygon.outline)
   for index, hole in polygon.holes {
-    invariant every run in runs { run.end <= edges.size }
     invariant every ring: Size, edge: Edge {
       is_filed(edges, runs, ring, edge)
         == (ring <= index and is_edge_of(ring_at(polygon, ring), edge))

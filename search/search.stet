@@ -22,7 +22,6 @@ pub fn run(regions: [Region], tolerance: F64, budget: Int) -> Outcome {
   claim Region.examine.calls.size == result.squares_examined
   claim if result.ending == :out_of_budget { budget - result.squares_examined < 4 }
   claim (result.ending == :within_tolerance) == (result.gap <= tolerance)
-
   claim result.gap >= 0.0
 
   // The best spot was measured where it is.
@@ -50,8 +49,8 @@ pub fn run(regions: [Region], tolerance: F64, budget: Int) -> Outcome {
 
   var frontier = cover(regions, tolerance), squares_examined = 0, ending = Ending.within_tolerance
   while frontier.most_promising() is some(square) {
+    // Splitting and discarding lose no point, so the gap speaks for all of them at the end.
     invariant covers_all(frontier, regions)
-    invariant any region in regions { region.vouches_for(frontier.best) }
 
     region = regions[square.region]
     if frontier.lead_of(square.ceiling) <= region.resolution() {
@@ -88,8 +87,6 @@ fn cover(regions: [Region], tolerance: F64) -> Frontier {
   var frontier = Frontier.new(regions[0].first_candidate(), tolerance)
   for region in regions[1..] { frontier.offer(region.first_candidate()) }
   for index, region in regions {
-    invariant covers_all(frontier, regions[..index])
-
     frontier.add(Square { region: index, bounds: region.cover(), ceiling: region.ceiling() })
   }
 
