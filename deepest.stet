@@ -151,9 +151,9 @@ spec fn point_at(vertex: Vertex, shape: [Polygon]) -> Point? {
 }
 
 // Each polygon in which a first point can be found has its region in the list, and that region's
-// first square holds all of its inside.
+// first square holds all of its inside. Nothing else is in the list.
 spec fn are_regions_of(regions: [Region], shape: [Polygon], figure: Figure) -> Bool {
-  every index in 0..shape.size {
+  (every listed in regions { listed.is_from(shape, figure) }) and every index in 0..shape.size {
     if Region.of(shape, index, figure) returns some(region) {
       (any listed in regions { identical(listed, region) }) and every point: Point {
         if shape[index].contains(point) { region.cover().holds(point) }

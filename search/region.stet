@@ -29,6 +29,16 @@ pub type Region {
   rounding_error: Allowance,
 }
 
+// It measures with this figure, against the edges of the polygon at its position in the shape.
+pub spec fn Region.is_from(self, shape: [Polygon], figure: Figure) -> Bool {
+  opaque
+
+  @polygon < shape.size
+    and identical(@figure, figure)
+    and not shape[@polygon].outline.is_empty()
+    and if EdgeTree.new(shape[@polygon]) returns tree { identical(@tree, tree) }
+}
+
 // The candidate's clearance was measured in this region, at its own anchor.
 pub spec fn Region.vouches_for(self, candidate: Candidate) -> Bool {
   opaque
@@ -46,6 +56,7 @@ pub fn Region.of(polygons: [Polygon], polygon: Size, figure: Figure) -> Region? 
     == (polygons[polygon].outline.size < 3
       or interior.find_point(EdgeTree.new(polygons[polygon])) is none)
 
+  claim if result is some(region) { region.is_from(polygons, figure) }
   claim if result is some(region)
       and figure.is_sound()
       and are_in_range(polygons[polygon].outline) {
