@@ -45,11 +45,18 @@ Most shapes need a few hundred squares. In bench/main.stet, a coast of a million
 The budget limits squares, and so the search's memory, at about 50 bytes for each. It doesn't cover indexing the edges or finding a first point inside. Those are quick for any polygon whose middle has some inside. But showing that a polygon has none can take quadratic time, or cubic if its edges cross each other everywhere: 0.7 s for a scribble of 400 edges that's also its own hole.
 
 ## What's proved
-- The squares examined never exceed the budget, and the count that you're told is the true one.
-- A square is discarded only when its bound beats the best by no more than the tolerance.
-- No part of a polygon's first square is ever lost. Each point of it stays in some square, open or discarded, and the gap allows for the bounds of all of those.
-- A search ends `:within_tolerance` exactly when its gap is within the tolerance, and `:out_of_budget` only when fewer than four squares are left.
+The proofs are about calls that return or fail. That a call always ends, and never panics, is only tested.
 
-That the anchor is strictly inside its polygon and outside the holes is checked on every call, against your own polygon, and it's proved that no answer skips the check.
+- **The budget.** The squares examined never exceed it, and the count that you're told is the true one.
+- **Every polygon is searched** in which a first point inside can be found, however long the list. That depends only on the polygon itself. That the scan finds a point wherever there's room is only tested.
+- **No part of a polygon is lost.** Its first square holds all of its inside. Each point of that stays in some square, open or discarded, and the gap allows for the bounds of all of those. That no point beats its square's bound is only tested.
+- **A square is discarded** only when its bound beats the best by no more than the tolerance.
+- **The size that you draw** is the clearance, in your proportions, however the search ended. The clearance was measured at the anchor, with your figure, in the index of that polygon's edges. The index holds each edge under its own ring, and nothing else. That it finds the nearest edge, and so that the figure fits, is only tested.
+- **The ending.** It's `:within_tolerance` exactly when the gap is within the tolerance. It's `:out_of_budget` only when fewer than four squares are left, and `:out_of_precision` only when the gap is down to a polygon's resolution. No square is split whose lead is within its polygon's resolution. That's never finer than the spacing of F64s at the corners of the polygon's first square, if the largest coordinate there is between 1e-20 and 1e25. The rest of that range, and that the resolution is no coarser than rounding needs, are only tested.
+- **Refusals.** Bad settings, proportions and coordinates are always refused, the reason that's given is true, and a bad point's place names a bad point. Any other shape is refused only if no first point was found in any of its polygons.
 
-The geometry is only tested, mostly against a model in exact arithmetic, on tangled shapes and at the ends of F64's range. That covers the inside test itself, that the first square covers its polygon, that no point beats its square's bound, that the circle or box fits, and that a shape with an inside gets an answer. The refusals are only tested too.
+## What's checked on every call
+The anchor is strictly inside its polygon and outside the holes. That's checked against your own polygon, and it's proved that no answer skips the check. If the check failed, the call would panic. The inside test itself, and that the index agrees with it, are only tested.
+
+## What's tested
+The geometry is tested against a model in exact arithmetic (tests/exact.tests), on tangled shapes, on lists of up to 12 polygons, among up to 40 holes, and at the ends of F64's range. A refusal for having no inside is judged by a separate, slow search for one (tests/cells.tests). That a larger budget never gives a worse answer is only tested too. test/large.stet checks known answers for 70,000 polygons, 70,000 holes and a million edges.
