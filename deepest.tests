@@ -175,6 +175,20 @@ test "a shape with room isn't refused because one of its holes is far away" {
   check_rules(shape, :circle, 0.01, 100, edit rng)
 }
 
+test "a polygon isn't passed over because a hole's edge runs far away, whichever way round" {
+  // The wedge only cuts off a corner, so a circle of radius 5 still fits.
+  wedge = ring([(8, -1), (1e18, 1e18), (1e18, -1)])
+  park = Polygon { outline: rectangle(0, 0, 10, 10), holes: [each(wedge, wedge.reversed())] }
+  spot = largest_circle([Polygon { outline: rectangle(-3, 0, -2, 1) }, park], 0.01, 100)
+  expect spot.clearance + spot.gap >= 5.0
+}
+
+test "a square isn't refused because a vast hole covers half of it" {
+  half_plane = ring([(-1e18, -1e18), (1e18, 1e18), (1e18, -1e18)])
+  park = Polygon { outline: rectangle(0, 0, 10, 10), holes: [half_plane] }
+  expect exact.is_strictly_inside(park, largest_circle([park], 0.01, 100).anchor)
+}
+
 test "a shape with no inside is refused" {
   expect largest_circle([], 1, 9) fails :no_interior
   expect largest_circle([Polygon { outline: rectangle(0, 0, 5, 0) }], 1, 9) fails :no_interior
