@@ -287,6 +287,12 @@ test "the rules hold among many holes" (seed: u32, budget: u8) {
   check_rules([samples.riddled(edit rng)], samples.any_figure(edit rng), 0.01, budget, edit rng)
 }
 
+test "the rules hold however far the holes reach" (seed: u32, budget: u8) {
+  var rng = random.new(seed)
+  shape = List.filled_by(rng.between(1, 2), _ => samples.far_flung(edit rng))
+  check_rules(shape, samples.any_figure(edit rng), 0.01, budget, edit rng)
+}
+
 test "a longer search is no worse when many squares tie" { check_tangles(131075, 40) }
 
 test "the rules hold at the ends of F64's range and precision" (seed: u32) {

@@ -99,3 +99,18 @@ test "the bands find a point in every tangle that has room, at any scale" (seed:
     }
   }
 }
+
+// The model of cells rounds along such edges too, so points at random are tried as well.
+test "a point is found wherever there's room, however far the holes reach" (seed: u32) {
+  var rng = random.new(seed)
+  for _ in 0..10 {
+    polygon = samples.far_flung(edit rng)
+    if finds_inside(polygon) { continue }
+    expect cells.roomy_point(polygon) is none
+    bounds = Rect.around(polygon.outline)
+    for _ in 0..200 {
+      point = bounds.low + bounds.size() * vec2(rng.float(), rng.float())
+      expect not (polygon.contains(point) and exact.circle_fits(polygon, point, 1e-12))
+    }
+  }
+}

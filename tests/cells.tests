@@ -8,12 +8,12 @@ import ../geometry/plane { Point }
 import ../geometry/polygon { Polygon }
 import ./exact
 
-// Returns a point that has more room around it than rounding could hide, if there is one.
+// Returns a point that has more room around it than rounding could hide, if there is one. Only
+// the outline sets how much that is, since a hole that reaches far away makes the inside no
+// thinner.
 pub fn roomy_point(polygon: Polygon) -> Point? {
   var magnitude = 0.0
-  for (start, _) in exact.all_sides(polygon) {
-    magnitude = max(magnitude, start.max_abs_component())
-  }
+  for vertex in polygon.outline { magnitude = max(magnitude, vertex.max_abs_component()) }
 
   room = 4.0 * F64.epsilon() * magnitude + 1e-150
   inner_points(polygon).first_where(point => exact.circle_fits(polygon, point, room))

@@ -47,6 +47,23 @@ pub fn riddled(edit rng: random.Rng) -> Polygon {
   Polygon { outline: rectangle(0, 0, 8, 8), holes }
 }
 
+// A tangle whose holes reach far outside it. An edge that passes through it may have one end far
+// away, or both.
+pub fn far_flung(edit rng: random.Rng) -> Polygon {
+  holes = List.filled_by(rng.between(1, 4), _ => {
+    distance = [1e9, 1e15, 1e18, 3.4e38, 1e99][rng.below(5)]
+    far = List.filled_by(2, _ => (grid_point(edit rng) - vec2(4.0, 4.0)) * distance)
+    match rng.below(3) {
+      0 => grid_ring(edit rng, 2) + [far[0]]
+      1 => grid_ring(edit rng, 1) + far
+      else => far + [-far[0]]
+    }
+  })
+
+  outline = grid_ring(edit rng, rng.between(3, 6)).map(point => point - vec2(3.0, 3.0))
+  Polygon { outline, holes }
+}
+
 // A tangle in which each coordinate is multiplied by its own choice of these scales.
 pub fn scrambled(edit rng: random.Rng, scales: [F64]) -> Polygon {
   var polygon = tangle(edit rng)
