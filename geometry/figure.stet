@@ -6,7 +6,7 @@ import vectors { vec2 }
 import ./plane { Edge, Point, Rect, is_in_range }
 
 // Anything shorter than this loses its precision when it's squared.
-const negligible_length = 1e-150
+pub const negligible_length = 1e-150
 
 // A box holds its width and height, scaled so that the longer one is 1.
 pub type Figure = circle | box(Point)

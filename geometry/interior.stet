@@ -5,9 +5,10 @@
 // bands at its vertices, and again wherever two edges cross. Each piece of such a band is a
 // trapezoid, so the line through the band's middle meets them all.
 
+import math
 import vectors { vec2 }
 import ./edge_tree { EdgeTree, outline_ring }
-import ./figure { Figure }
+import ./figure { negligible_length }
 import ./plane { Edge, Point, Rect }
 
 // Where an edge meets the line that's being scanned.
@@ -65,20 +66,36 @@ fn bands_between(take levels: List<F64>) -> List<Band> {
 // each other at either end don't count, or a ring that doubles back on itself would be cut without
 // end.
 fn meeting_level(a: Edge, b: Edge, band: Band) -> F64? {
-  below = x_at(a, band.bottom) - x_at(b, band.bottom)
-  above = x_at(a, band.top) - x_at(b, band.top)
+  (first, second) = (band.part_of(a), band.part_of(b))
+  (below, above) = (first.start.x - second.start.x, first.end.x - second.end.x)
   swing = min(-min(below, above), max(below, above))
-  if swing <= 0.0 { return none }
+  if swing <= negligible_length or band.top - band.bottom <= negligible_length { return none }
 
-  // Only these two edges set the noise, or a distant hole could hide every crossing.
-  if swing <= Figure.circle.rounding_error(a.bounds().union(b.bounds())) { return none }
+  // The noise is limited both by the edges' width and by their coordinates within the band. So
+  // neither a distant origin nor an edge's distant end can hide a crossing.
+  parts = first.bounds().union(second.bounds())
+  magnitude = max(parts.low.max_abs_component(), parts.high.max_abs_component())
+  width = a.bounds().union(b.bounds()).size().x
+  if swing <= 6.0 * F64.epsilon() * min(width, magnitude) { return none }
+
   y = band.bottom + (band.top - band.bottom) * (below / (below - above))
   if band.bottom < y < band.top { y } else { none }
 }
 
-fn x_at(edge: Edge, y: F64) -> F64 {
-  along = edge.end - edge.start
-  edge.start.x + along.x * ((y - edge.start.y) / along.y)
+// The part of an edge that runs from the band's bottom to its top.
+inline fn Band.part_of(self, edge: Edge) -> Edge {
+  Edge { start: vec2(x_at(edge, @bottom), @bottom), end: vec2(x_at(edge, @top), @top) }
+}
+
+// It's off by at most 3 epsilons of the larger of x and y, however long the edge is.
+inline fn x_at(edge: Edge, y: F64) -> F64 {
+  (a, b) = (edge.start, edge.end)
+  shift = (b.x - a.x) * ((y - a.y) / (b.y - a.y))
+  x = a.x + shift
+  if shift.abs() <= max(x.abs(), y.abs()) { return x }
+
+  // That sum canceled, and may have left only rounding. This is the same one multiplied out.
+  math.exact_dot([a.x, -a.x, b.x, -b.x], [b.y, y, y, a.y]) / (b.y - a.y)
 }
 
 // Returns the crossings of a level line, from left to right.

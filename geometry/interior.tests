@@ -49,6 +49,11 @@ test "a distant hole doesn't hide an inside that only shows once a band is cut" 
   expect finds_inside(Polygon { outline: bow_tie, holes: [ring([(far, far)])] })
 }
 
+test "a point is found in a tip of 2e-14 that a hole's long edge leaves" {
+  outline = ring([(3, 0), (1, -3), (0, 2), (0, -3), (-1, 3), (3, 3)])
+  expect finds_inside(Polygon { outline, holes: [ring([(1, 6), (6, 2), (-1e15, -1e15)])] })
+}
+
 test "edges cut a band where they cross, but not where they only differ by rounding" {
   band = Band { bottom: 0, top: 4 }
   rising = Edge { start: vec2(0.0, 0.0), end: vec2(4.0, 4.0) }
