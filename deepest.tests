@@ -175,6 +175,13 @@ test "a shape with room isn't refused because one of its holes is far away" {
   check_rules(shape, :circle, 0.01, 100, edit rng)
 }
 
+test "a stray hole far outside an outline doesn't shrink its circle, or its neighbor's" {
+  triangle = Polygon { outline: ring([(0, 0), (12, 0), (0, 9)]) }
+  var shape = [triangle, Polygon { outline: rectangle(-3, 0, -2, 1) }]
+  shape[each(0, 1)].holes.push(ring([(3.4e38, 3.4e38)]))
+  expect has_clearance(largest_circle(shape, 1e-4, 10_000), 3)
+}
+
 test "a polygon isn't passed over because a hole's edge runs far away, whichever way round" {
   // The wedge only cuts off a corner, so a circle of radius 5 still fits.
   wedge = ring([(8, -1), (1e18, 1e18), (1e18, -1)])
