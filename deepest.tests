@@ -300,6 +300,26 @@ test "the rules hold however far the holes reach" (seed: u32, budget: u8) {
   check_rules(shape, samples.any_figure(edit rng), 0.01, budget, edit rng)
 }
 
+test "holes that lie wholly to one side of their outline change nothing" (seed: u32, budget: u8) {
+  var rng = random.new(seed)
+  plain = List.filled_by(rng.between(1, 3), _ => samples.tangle(edit rng))
+  figure = samples.any_figure(edit rng)
+  var littered = copy plain
+  for edit polygon in littered {
+    side = ring([(1, 0), (-1, 0), (0, 1), (0, -1), (1, -1)])[rng.below(5)]
+    offset = side * [9.0, 1e7, 1e18, 1e100][rng.below(4)]
+    stray = samples.tangle(edit rng).outline.map(point => point + offset)
+    polygon.holes.insert(rng.below(polygon.holes.size + 1), stray)
+  }
+
+  spot = largest(plain, figure, 1e-6, budget) catch :no_interior {
+    expect largest(littered, figure, 1e-6, budget) fails :no_interior
+    return
+  }
+
+  expect largest(littered, figure, 1e-6, budget) == spot
+}
+
 test "a longer search is no worse when many squares tie" { check_tangles(131075, 40) }
 
 test "the rules hold at the ends of F64's range and precision" (seed: u32) {
