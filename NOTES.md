@@ -5,7 +5,6 @@
 - **May a box turn?** No. Its sides are parallel to the axes, as a label's are.
 - **Do polygons that touch or overlap merge?** No. Each is measured by its own edges, and the answer is the best spot in any one of them.
 - **What if there's no inside to put an anchor in?** The shape is refused.
-- **Does a hole that lies far outside its outline matter?** It counts toward the polygon's size, and so toward the rounding below. One at 1e18 leaves a small polygon with an anchor inside, but with a clearance of 0 and a wide gap.
 
 ## Rules that must always hold
 1. My anchor is strictly inside a polygon and outside all of its holes, however small the budget.
@@ -19,7 +18,7 @@
 ## Other rules
 - A ring may run either way round, and may or may not repeat its first point.
 - Where a ring crosses itself, the parts that it goes round an even number of times are outside it.
-- Holes may overlap or stick out of the outline. A point in any hole is outside. A hole of one or two points is an obstacle with no area.
+- Holes may overlap or stick out of the outline. A point in any hole is outside. A hole of one or two points is an obstacle with no area. A hole that lies wholly left of, right of, above or below its outline changes nothing, though its coordinates are still checked.
 - A polygon with no inside is passed over, and the gap doesn't speak for it. So is one whose inside is so thin that rounding hides it, or one that's smaller than about 1e-153. The shape is refused only if every polygon is passed over.
 - Sizes are rounded down and the gap up, by about 4e-15 of the polygon's size (more for a long box) plus 2e-150. So a strip that's 4 wide gets a radius just under 2, and an anchor in a hairline sliver can have a clearance of 0.
 - A tolerance of 0 is allowed, and searches until the budget or the precision runs out. A polygon's resolution is at most about 2.1e-14 of its size plus 7e-16 of its largest coordinate plus 1e-149, times the ratio of a box's sides. The search ends `:out_of_precision` once the gap is within the resolution of the polygon that has the most promising square.

@@ -51,7 +51,7 @@ The proofs are about calls that return or fail. That a call always ends, and nev
 - **Every polygon is searched** in which a first point inside can be found, however long the list. That depends only on the polygon itself. That the scan finds a point wherever there's room is only tested.
 - **No part of a polygon is lost.** Its first square holds all of its inside. Each point of that stays in some square, open or discarded, and the gap allows for the bounds of all of those. That no point beats its square's bound is only tested.
 - **A square is discarded** only when its bound beats the best by no more than the tolerance.
-- **The size that you draw** is the clearance, in your proportions, however the search ended. The clearance was measured at the anchor, with your figure, in the index of that polygon's edges. The index holds each edge under its own ring, and nothing else. That it finds the nearest edge, and so that the figure fits, is only tested.
+- **The size that you draw** is the clearance, in your proportions, however the search ended. The clearance was measured at the anchor, with your figure, in the index of that polygon's edges. The index holds each edge under its own ring, and nothing else. It leaves out only holes that lie clear of the outline's bounds. That it finds the nearest edge, and so that the figure fits, is only tested.
 - **The ending.** It's `:within_tolerance` exactly when the gap is within the tolerance. It's `:out_of_budget` only when fewer than four squares are left, and `:out_of_precision` only when the gap is down to a polygon's resolution. No square is split whose lead is within its polygon's resolution. That's never finer than the spacing of F64s at the corners of the polygon's first square, if the largest coordinate there is between 1e-20 and 1e25. The rest of that range, and that the resolution is no coarser than rounding needs, are only tested.
 - **Refusals.** Bad settings, proportions and coordinates are always refused, the reason that's given is true, and a bad point's place names a bad point. Any other shape is refused only if no first point was found in any of its polygons.
 

@@ -1,8 +1,9 @@
 // An index of a polygon's edges, so that a question about one point only reads a few of them.
+// It leaves out any hole that lies clear of the outline's bounds.
 
 import ./figure { Figure }
-import ./plane { Edge, Point, Rect }
-import ./polygon { Polygon, edge_from }
+import ./plane { Edge, Point, Rect, are_in_range }
+import ./polygon { Polygon, edge_from, is_surrounded }
 
 const edges_per_run = 8
 
@@ -26,10 +27,12 @@ data Run { ring: Size, first: Size, end: Size, bounds: Rect, shadow: Rect }
 
 pub data Nearest { edge: Edge, distance: F64 }
 
+// The points that are indexed under a ring's number.
 spec fn ring_at(polygon: Polygon, ring: Int) -> [Point] {
   if ring == 0 {
     polygon.outline
-  } else if 1 <= ring <= polygon.holes.size {
+  } else if 1 <= ring <= polygon.holes.size
+      and not is_stray(polygon.holes[ring - 1], Rect.around(polygon.outline)) {
     polygon.holes[ring - 1]
   } else {
     []
@@ -60,7 +63,7 @@ spec fn is_between(edges: [Edge], first: Int, end: Int, edge: Edge) -> Bool {
 pub fn EdgeTree.new(polygon: Polygon) -> EdgeTree {
   require not polygon.outline.is_empty()
 
-  // Each edge is filed under its own ring's number, and nothing else is filed.
+  // Each edge is filed under its own ring's number, unless it's a stray hole's. Nothing else is.
   claim every ring: Size, edge: Edge {
     is_filed(result.edges, result.runs, ring, edge) == is_edge_of(ring_at(polygon, ring), edge)
   }
@@ -68,20 +71,33 @@ pub fn EdgeTree.new(polygon: Polygon) -> EdgeTree {
   var edges = List<Edge>(), runs = List<Run>()
   edges.reserve(polygon.outline.size + polygon.holes.sum(hole => hole.size))
   add_ring(edit edges, edit runs, outline_ring, polygon.outline)
+  (outline_bounds, outline_runs) = (Rect.around(polygon.outline), runs.size)
   for index, hole in polygon.holes {
     invariant every ring: Size, edge: Edge {
       is_filed(edges, runs, ring, edge)
         == (ring <= index and is_edge_of(ring_at(polygon, ring), edge))
     }
 
-    add_ring(edit edges, edit runs, index + 1, hole)
+    if not is_stray(hole, outline_bounds) { add_ring(edit edges, edit runs, index + 1, hole) }
   }
 
   // An outline's runs are already in an order that keeps neighbors together, but holes needn't be.
-  if not polygon.holes.is_empty() { runs = in_curve_order(runs) }
+  if runs.size > outline_runs { runs = in_curve_order(runs) }
   nodes = build_nodes(runs, run => run.bounds)
   shadows = build_nodes(runs, run => run.shadow)
   EdgeTree { edges, runs, nodes, shadows }
+}
+
+// Whether a hole lies clear of its outline's bounds. It then takes nothing from the inside, and
+// indexing it would only coarsen the rounding, which grows with the tree's bounds.
+fn is_stray(hole: [Point], outline_bounds: Rect) -> Bool {
+  claim if result and are_in_range(hole) {
+    every point: Point {
+      if outline_bounds.holds(point) { not is_surrounded(point, hole) }
+    }
+  }
+
+  not Rect.around(hole).touches(outline_bounds)
 }
 
 fn add_ring(edit edges: List<Edge>, edit runs: List<Run>, ring: Size, points: [Point]) {
@@ -163,7 +179,7 @@ fn build_nodes(runs: [Run], area_of: fn(Run) -> Rect) -> List<Rect> {
 
 fn EdgeTree.run_at(self, node: Size) -> Run? { @runs.get(node - @nodes.size / 2) }
 
-// The bounds of all the rings, including any hole that sticks out of the outline.
+// The bounds of the indexed rings, including any hole that sticks out of the outline.
 pub fn EdgeTree.bounds(self) -> Rect { @nodes[1] }
 
 pub fn EdgeTree.nearest(self, point: Point, figure: Figure) -> Nearest {

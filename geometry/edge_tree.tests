@@ -28,14 +28,28 @@ test "the tree and the polygon agree among many holes that overlap" (seed: u32) 
   }
 }
 
+fn edges_of(polygon: Polygon) -> List<Edge> {
+  exact.all_sides(polygon).map(((start, end)) => Edge { start, end })
+}
+
+// Leaves out the holes that lie wholly to one side of the outline.
+fn without_strays(polygon: Polygon) -> Polygon {
+  sides = samples.ring([(1, 0), (-1, 0), (0, 1), (0, -1)])
+  holes = polygon.holes.filter(hole => {
+    not sides.any(side => hole.all(a => polygon.outline.all(b => a.dot(side) > b.dot(side))))
+  })
+
+  Polygon { ..polygon, holes }
+}
+
 test "the tree finds as near an edge as trying them all does" (seed: u32) {
   var rng = random.new(seed)
   polygon = each(any_polygon(edit rng), samples.riddled(edit rng))
   tree = EdgeTree.new(polygon)
   figure = each(Figure.circle, :box(vec2(1.0, 0.25)))
-  edges = exact.all_sides(polygon).map(((start, end)) => Edge { start, end })
   for _ in 0..20 {
     point = samples.grid_point(edit rng)
+    edges = edges_of(if polygon.contains(point) { polygon } else { without_strays(polygon) })
     nearest = tree.nearest(point, figure)
     expect edges.has(nearest.edge)
     expect nearest.distance == figure.distance_to_edge(point, nearest.edge)
