@@ -59,18 +59,35 @@ test "the tree finds as near an edge as trying them all does" (seed: u32) {
   }
 }
 
-test "holes that come in no order are still indexed by where they are" {
+// A square of 65 with 1,024 small holes, in no order.
+fn sieve(edit rng: random.Rng) -> Polygon {
   var holes = List.filled_by(1024, i => {
     (x, y) = (F64(i % 32 * 2 + 1), F64(i / 32 * 2 + 1))
     samples.rectangle(x, y, x + 1.0, y + 1.0)
   })
 
-  var rng = random.new(1)
   rng.shuffle(edit holes)
-  tree = EdgeTree.new(Polygon { outline: samples.rectangle(0, 0, 65, 65), holes })
+  Polygon { outline: samples.rectangle(0, 0, 65, 65), holes }
+}
+
+test "holes that come in no order are still indexed by where they are" {
+  var rng = random.new(1)
+  tree = EdgeTree.new(sieve(edit rng))
 
   // Sixteen neighbors in the list span about 8 units. Sixteen at random would span nearly 64.
   expect tree.nodes[128..192].sum(node => node.span()) / 64.0 < 12.0
+}
+
+// A question about a point has to enter at least these. A sieve's tree has 12 levels.
+fn EdgeTree.nodes_over(self, point: Point) -> Size {
+  @nodes.count(node => node.touches(Rect { low: point, high: point }))
+}
+
+test "a hole with one vertex at the origin doesn't spoil the index of a field that's far from it" {
+  var rng = random.new(1)
+  var field = samples.moved(sieve(edit rng), 1, 5e6)
+  field.holes[0][0] = vec2(0.0, 0.0)
+  expect EdgeTree.new(field).nodes_over(vec2(5e6 + 30.5, 5e6 + 30.5)) <= 48
 }
 
 test "a question about a small area reads only a few of many edges" {
