@@ -90,6 +90,18 @@ test "a hole with one vertex at the origin doesn't spoil the index of a field th
   expect EdgeTree.new(field).nodes_over(vec2(5e6 + 30.5, 5e6 + 30.5)) <= 48
 }
 
+test "few nodes lie over any point, however far some holes stick out" (seed: u32) {
+  var rng = random.new(seed)
+  var field = sieve(edit rng)
+  for hole in 0..rng.between(1, 3) {
+    distance = [1e3, 1e7, 1e18, 1e99][rng.below(4)]
+    field.holes[hole][0] = vec2(rng.float() - 0.5, rng.float() - 0.5) * distance
+  }
+
+  // The outline and each long hole may add a path from the root, and the small holes a few more.
+  expect EdgeTree.new(field).nodes_over(vec2(rng.float(), rng.float()) * 65.0) <= 8 * 12
+}
+
 test "a question about a small area reads only a few of many edges" {
   tree = EdgeTree.new(Polygon { outline: samples.round(4096, 100) })
   corner = each(vec2(70.0, 70.0), vec2(-71.0, -71.0))

@@ -20,6 +20,14 @@ test "the widest stretch is chosen, wherever it comes on the line" {
   expect point_in(Polygon { outline: rectangle(10, 0, 20, 10), holes }) == vec2(14.0, 5.0)
 }
 
+// Any other line would send it to the bands, which can take cubic time.
+test "an outline's own middle is tried first, wherever its holes stick out" (seed: u32) {
+  var rng = random.new(seed)
+  far = vec2(-rng.float(), rng.float() - 0.5) * [1e2, 1e7, 1e99][rng.below(3)]
+  hole = ring([(0, 1), (0, 2)]) + [far]
+  expect point_in(Polygon { outline: rectangle(0, 0, 10, 10), holes: [hole] }) == vec2(5.0, 5.0)
+}
+
 test "a point is found in the shortest of a thousand bands" {
   left = List.filled_by(1000, i => vec2(-F64(i % 2), F64(i)))
   outline = left + ring([(9, 999), (9, -0.5), (0, -0.5)])
