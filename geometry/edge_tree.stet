@@ -11,6 +11,7 @@ const edges_per_run = 8
 pub const outline_ring = 0
 
 pub type EdgeTree {
+  pub readonly outline_bounds: Rect,
   edges: List<Edge>,
   runs: List<Run>,
   // Two binary trees, over the runs' bounds and over their shadows. Node 1 is the root, node n's
@@ -82,10 +83,10 @@ pub fn EdgeTree.new(polygon: Polygon) -> EdgeTree {
   }
 
   // An outline's runs are already in an order that keeps neighbors together, but holes needn't be.
-  if runs.size > outline_runs { runs = in_curve_order(runs) }
+  if runs.size > outline_runs { runs = in_curve_order(runs, outline_bounds) }
   nodes = build_nodes(runs, run => run.bounds)
   shadows = build_nodes(runs, run => run.shadow)
-  EdgeTree { edges, runs, nodes, shadows }
+  EdgeTree { outline_bounds, edges, runs, nodes, shadows }
 }
 
 // Whether a hole lies clear of its outline's bounds. It then takes nothing from the inside, and
@@ -132,7 +133,8 @@ fn add_ring(edit edges: List<Edge>, edit runs: List<Run>, ring: Size, points: [P
   }
 }
 
-fn in_curve_order(runs: [Run]) -> List<Run> {
+// The curve fills the area, and a run that's outside it counts as being on its border.
+fn in_curve_order(runs: [Run], area: Rect) -> List<Run> {
   claim every run in runs {
     any other in result { identical(run, other) }
   }
@@ -141,10 +143,8 @@ fn in_curve_order(runs: [Run]) -> List<Run> {
     any other in runs { identical(run, other) }
   }
 
-  var all = Rect.empty()
-  for run in runs { all = all.union(run.bounds) }
-
-  var keyed = runs.map(run => (hilbert_position((run.bounds.center() - all.low) / all.span()), run))
+  var keyed =
+    runs.map(run => (hilbert_position((run.bounds.center() - area.low) / area.span()), run))
   keyed.sort_by_int(((position, _)) => position)
   keyed.map(((_, run)) => run)
 }

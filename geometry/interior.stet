@@ -1,7 +1,7 @@
 // Finds some point inside a polygon, so that a search has an anchor before it examines any square.
 //
 // It scans along a level line, and tries the middle of the widest stretch that's inside. The line
-// through the middle of the polygon nearly always has one. If it doesn't, the polygon is cut into
+// through the middle of the outline nearly always has one. If it doesn't, the polygon is cut into
 // bands at its vertices, and again wherever two edges cross. Each piece of such a band is a
 // trapezoid, so the line through the band's middle meets them all.
 
@@ -23,7 +23,7 @@ fn is_taller(a: Band, b: Band) -> Bool { a.top - a.bottom > b.top - b.bottom }
 pub fn find_point(tree: EdgeTree) -> Point? {
   claim if result is some(point) { tree.contains(point) }
 
-  level = tree.bounds().center().y
+  level = tree.outline_bounds.center().y
   point_on_line(tree, scan(tree, level), level) else find_point_in_bands(tree)
 }
 

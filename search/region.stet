@@ -24,7 +24,6 @@ pub type Region {
   polygon: Size,
   figure: Figure,
   tree: EdgeTree,
-  outline_bounds: Rect,
   start: Point,
   rounding_error: Allowance,
 }
@@ -68,17 +67,17 @@ pub fn Region.of(polygons: [Polygon], polygon: Size, figure: Figure) -> Region? 
   if polygons[polygon].outline.size < 3 { return none }
   tree = EdgeTree.new(polygons[polygon])
   start = try interior.find_point(tree)
-  outline_bounds = Rect.around(polygons[polygon].outline)
-  rounding_error = figure.rounding_error(figure.square_over(outline_bounds).union(tree.bounds()))
-  Region { polygon, figure, tree, outline_bounds, start, rounding_error }
+  rounding_error =
+    figure.rounding_error(figure.square_over(tree.outline_bounds).union(tree.bounds()))
+  Region { polygon, figure, tree, start, rounding_error }
 }
 
 // The square that covers the whole polygon.
-pub fn Region.cover(self) -> Rect { @figure.square_over(@outline_bounds) }
+pub fn Region.cover(self) -> Rect { @figure.square_over(@tree.outline_bounds) }
 
 // A figure that fits in the polygon also fits in its bounds.
 pub fn Region.ceiling(self) -> F64 {
-  room = @outline_bounds.size() / @figure.extent(1.0)
+  room = @tree.outline_bounds.size() / @figure.extent(1.0)
   min(room.x, room.y) + @rounding_error
 }
 
