@@ -42,6 +42,8 @@ demo/main.stet prints an SVG picture of some shapes with their circles and label
 ## Speed
 Most shapes need a few hundred squares. In bench/main.stet, a coast of a million edges takes about 0.1 s, 90,000 islands 0.4 s, and a field with 90,000 holes 3.5 s.
 
+A long, thin part needs squares in proportion to its length over the best clearance, so a strip or a spike that's millions of times as long as that outlasts a budget of two million. Squares cost more among many long, slanted edges, since the index holds upright rectangles: two million take about 30 s among 400 diagonal rows, and 1 s if the rows are level.
+
 The budget limits squares, and so the search's memory, at about 50 bytes for each. It doesn't cover indexing the edges or finding a first point inside. Those are quick for any polygon whose middle has some inside. But showing that a polygon has none can take quadratic time, or cubic if its edges cross each other everywhere: 0.7 s for a scribble of 400 edges that's also its own hole.
 
 ## What's proved
@@ -52,11 +54,11 @@ The proofs are about calls that return or fail. That a call always ends, and nev
 - **No part of a polygon is lost.** Its first square holds all of its inside. Each point of that stays in some square, open or discarded, and the gap allows for the bounds of all of those. That no point beats its square's bound is only tested.
 - **A square is discarded** only when its bound beats the best by no more than the tolerance.
 - **The size that you draw** is the clearance, in your proportions, however the search ended. The clearance was measured at the anchor, with your figure, in the index of that polygon's edges. The index holds each edge under its own ring, and nothing else. It leaves out only holes that lie clear of the outline's bounds. That it finds the nearest edge, and so that the figure fits, is only tested.
-- **The ending.** It's `:within_tolerance` exactly when the gap is within the tolerance. It's `:out_of_budget` only when fewer than four squares are left, and `:out_of_precision` only when the gap is down to a polygon's resolution. No square is split whose lead is within its polygon's resolution. That's never finer than the spacing of F64s at the corners of the polygon's first square, if the largest coordinate there is between 1e-20 and 1e25. The rest of that range, and that the resolution is no coarser than rounding needs, are only tested.
-- **Refusals.** Bad settings, proportions and coordinates are always refused, the reason that's given is true, and a bad point's place names a bad point. Any other shape is refused only if no first point was found in any of its polygons.
+- **The ending.** It's `:within_tolerance` exactly when the gap is within the tolerance. It's `:out_of_budget` only when fewer than four squares are left, and `:out_of_precision` only when the gap is down to the resolution of one of the polygons, which needn't be the anchor's. No square is split whose lead is within its polygon's resolution. That's never finer than the spacing of F64s at the corners of the polygon's first square, if the largest coordinate there is between 1e-20 and 1e25. The rest of that range, and that the resolution is no coarser than rounding needs, are only tested.
+- **Refusals.** Bad settings, proportions and coordinates are always refused, and are only blamed when they're bad. A bad point's place names a bad point. Any other shape is refused only if no first point was found in any of its polygons. That such a shape really has no room inside is only tested.
 
 ## What's checked on every call
 The anchor is strictly inside its polygon and outside the holes. That's checked against your own polygon, and it's proved that no answer skips the check. If the check failed, the call would panic. The inside test itself, and that the index agrees with it, are only tested.
 
 ## What's tested
-The geometry is tested against a model in exact arithmetic (tests/exact.tests), on tangled shapes, on lists of up to 12 polygons, among up to 40 holes, and at the ends of F64's range. A refusal for having no inside is judged by a separate, slow search for one (tests/cells.tests). That a larger budget never gives a worse answer is only tested too. test/large.stet checks known answers for 70,000 polygons, 70,000 holes and a million edges.
+The geometry is tested against a model in exact arithmetic (tests/exact.tests), on tangled shapes, on lists of up to 12 polygons, among up to 40 holes, with holes that reach as far as 1e99, and at the ends of F64's range. A refusal for having no inside is judged by a separate, slow search for one (tests/cells.tests). That a larger budget never gives a worse answer, and that a hole clear of its outline's bounds changes nothing, are only tested too. test/large.stet checks known answers for 70,000 polygons, 70,000 holes and a million edges.
