@@ -1,7 +1,7 @@
 // An index of a polygon's edges, so that a question about one point only reads a few of them.
 // It leaves out any hole that lies clear of the outline's bounds.
 
-import ./figure { Figure }
+import ./figure { Measure }
 import ./plane { Edge, Point, Rect, are_in_range }
 import ./polygon { Polygon, edge_from, is_surrounded }
 
@@ -182,14 +182,14 @@ fn EdgeTree.run_at(self, node: Size) -> Run? { @runs.get(node - @nodes.size / 2)
 // The bounds of the indexed rings, including any hole that sticks out of the outline.
 pub fn EdgeTree.bounds(self) -> Rect { @nodes[1] }
 
-pub fn EdgeTree.nearest(self, point: Point, figure: Figure) -> Nearest {
+pub fn EdgeTree.nearest(self, point: Point, figure: any Measure) -> Nearest {
   var best = Nearest { edge: @edges[0], distance: figure.distance_to_edge(point, @edges[0]) }
   @find_nearer(1, point, figure, edit best)
   best
 }
 
 // allow(deep-input): The tree is balanced, so its depth is the logarithm of its size.
-fn EdgeTree.find_nearer(self, node: Size, point: Point, figure: Figure, edit best: Nearest) {
+fn EdgeTree.find_nearer(self, node: Size, point: Point, figure: any Measure, edit best: Nearest) {
   require node >= 1
 
   claim terminates

@@ -2,6 +2,8 @@ import random
 import vectors { vec2 }
 import ../tests/exact
 import ../tests/samples
+import ./figure { Figure }
+import ./turned { TurnedBox }
 
 // Some have many vertices, so that the tree has several levels.
 fn any_polygon(edit rng: random.Rng) -> Polygon {
@@ -59,6 +61,20 @@ test "the tree finds as near an edge as trying them all does" (seed: u32) {
   }
 }
 
+test "the tree finds the nearest edge for a turned box too" (seed: u32) {
+  var rng = random.new(seed)
+  polygon = each(any_polygon(edit rng), samples.riddled(edit rng))
+  (tree, edges) = (EdgeTree.new(polygon), edges_of(without_strays(polygon)))
+  for _ in 0..10 {
+    box = TurnedBox.new(samples.any_sides(edit rng), samples.any_angle(edit rng))
+    point = samples.grid_point(edit rng)
+    nearest = tree.nearest(point, box)
+    expect edges.has(nearest.edge) and nearest.distance == box.distance_to_edge(point, nearest.edge)
+    error = turned.rounding_error(box.sides, Rect { low: vec2(-1.0, -1.0), high: vec2(9.0, 9.0) })
+    expect edges.all(edge => box.distance_to_edge(point, edge) >= nearest.distance - error / 4.0)
+  }
+}
+
 // A square of 65 with 1,024 small holes, in no order.
 fn sieve(edit rng: random.Rng) -> Polygon {
   var holes = List.filled_by(1024, i => {
@@ -113,5 +129,5 @@ test "a question about a small area reads only a few of many edges" {
 test "a polygon that's all one point can be indexed" {
   point = vec2(2.0, 2.0)
   tree = EdgeTree.new(Polygon { outline: [point], holes: [[], [point]] })
-  expect not tree.contains(point) and tree.nearest(vec2(5.0, 6.0), :circle).distance == 5.0
+  expect not tree.contains(point) and tree.nearest(vec2(5.0, 6.0), Figure.circle).distance == 5.0
 }

@@ -62,24 +62,32 @@ pub inline fn Figure.length_of(self, offset: Point) -> F64 {
   }
 }
 
-pub inline fn Figure.distance_to_rect(self, point: Point, rect: Rect) -> F64 {
-  @length_of(rect.gap_to(point))
+// A figure as an index of edges sees it. It's a trait so that each kind gets its own inner loop.
+pub trait Measure {
+  distance_to_rect(self, point: Point, rect: Rect) -> F64
+  distance_to_edge(self, point: Point, edge: Edge) -> F64
 }
 
-pub inline fn Figure.distance_to_edge(self, point: Point, edge: Edge) -> F64 {
-  (along, offset) = (edge.end - edge.start, point - edge.start)
-  match self {
-    :circle => {
-      progress = offset.dot(along)
-      if progress <= 0.0 { return offset.length() }
-      if progress >= along.length_squared() { return (point - edge.end).length() }
-      (offset - along * (progress / along.length_squared())).length()
-    }
-    :box(sides) => {
-      // A growing box meets the edge once it has reached both the edge's bounds and its line.
-      to_bounds = @distance_to_rect(point, edge.bounds())
-      if along.max_abs_component() < negligible_length { return to_bounds }
-      max(to_bounds, offset.cross(along).abs() / along.perpendicular().abs().dot(sides))
+pub Figure is Measure {
+  inline fn distance_to_rect(self, point: Point, rect: Rect) -> F64 {
+    @length_of(rect.gap_to(point))
+  }
+
+  inline fn distance_to_edge(self, point: Point, edge: Edge) -> F64 {
+    (along, offset) = (edge.end - edge.start, point - edge.start)
+    match self {
+      :circle => {
+        progress = offset.dot(along)
+        if progress <= 0.0 { return offset.length() }
+        if progress >= along.length_squared() { return (point - edge.end).length() }
+        (offset - along * (progress / along.length_squared())).length()
+      }
+      :box(sides) => {
+        // A growing box meets the edge once it has reached both the edge's bounds and its line.
+        to_bounds = @distance_to_rect(point, edge.bounds())
+        if along.max_abs_component() < negligible_length { return to_bounds }
+        max(to_bounds, offset.cross(along).abs() / along.perpendicular().abs().dot(sides))
+      }
     }
   }
 }

@@ -82,7 +82,12 @@ pub fn circle_clears(center: Point, radius: F64, a: Point, b: Point) -> Bool {
 // The same for a box. It's clear if both ends are beyond one of its sides, or if all of its corners
 // are on one side of the line.
 pub fn box_clears(center: Point, width: F64, height: F64, a: Point, b: Point) -> Bool {
-  (to_a, to_b, along) = (between(center, a), between(center, b), between(a, b))
+  clears_level_box(width, height, between(center, a), between(center, b))
+}
+
+// The side's ends are given from the box's center.
+fn clears_level_box(width: F64, height: F64, to_a: Vector, to_b: Vector) -> Bool {
+  along = Vector { x: to_b.x.minus(to_a.x), y: to_b.y.minus(to_a.y) }
   reach = Vector { x: exactly(width).times(exactly(0.5)), y: exactly(height).times(exactly(0.5)) }
   if are_beyond(to_a.x, to_b.x, reach.x) or are_beyond(to_a.y, to_b.y, reach.y) { return true }
 
@@ -91,7 +96,7 @@ pub fn box_clears(center: Point, width: F64, height: F64, a: Point, b: Point) ->
     along.cross(corner).minus(along.cross(to_a)).sign()
   })
 
-  a != b and (turns.all(turn => turn >= 0) or turns.all(turn => turn <= 0))
+  along.dot(along).sign() > 0 and (turns.all(turn => turn >= 0) or turns.all(turn => turn <= 0))
 }
 
 fn are_beyond(a: Number, b: Number, reach: Number) -> Bool {
@@ -116,4 +121,56 @@ pub fn fits(polygon: Polygon, figure: Figure, size: F64, center: Point) -> Bool 
     :circle => circle_fits(polygon, center, size)
     :box(shape) => box_fits(polygon, center, 2.0 * size * shape.x, 2.0 * size * shape.y)
   }
+}
+
+// The cosine and sine of an angle. They're the model's only inexact numbers, and are right to about
+// 1e-30, which is far finer than an F64 can tell.
+pub type Turn { direction: Vector }
+
+const turn_bits = 112
+
+// Adds up the power series of e^(ix), in fixed point.
+pub fn Turn.by(degrees: F64) -> Turn {
+  pi = exactly(3.141592653589793).plus(exactly(1.2246467991473532e-16))
+  scaled = pi.times(exactly(degrees))
+  var term = Vector { x: exactly(1), y: exactly(0) }, sum = term
+  for n in 1..36 {
+    term = Vector { x: term.y.times(scaled).over(-180 * n), y: term.x.times(scaled).over(180 * n) }
+    sum = Vector { x: sum.x.plus(term.x), y: sum.y.plus(term.y) }
+  }
+
+  Turn { direction: sum }
+}
+
+fn Number.over(self, divisor: Int) -> Number {
+  shift = @exponent + turn_bits
+  digits = if shift >= 0 { @digits.shl(shift) } else { @digits.shr(-shift) }
+  division = digits.div_rem_truncated(Integer.from_int(divisor)) else panic("the divisor is 0")
+  Number { digits: division.quotient, exponent: -turn_bits }
+}
+
+// Whether a box whose width lies at this angle is clear of the side from a to b.
+pub fn Turn.clears(self, center: Point, extent: Point, a: Point, b: Point) -> Bool {
+  clears_level_box(extent.x, extent.y, @undo(between(center, a)), @undo(between(center, b)))
+}
+
+fn Turn.undo(self, offset: Vector) -> Vector {
+  Vector { x: @direction.dot(offset), y: @direction.cross(offset) }
+}
+
+// `extent` is the box's own width and height.
+pub fn Turn.fits(self, polygon: Polygon, center: Point, extent: Point) -> Bool {
+  is_strictly_inside(polygon, center)
+    and all_sides(polygon).all(((a, b)) => @clears(center, extent, a, b))
+}
+
+test "the model's sines and cosines are right to 30 places" {
+  (found, known) = each(
+    (Turn.by(30).direction.y, 0.5),
+    (Turn.by(-60).direction.x, 0.5),
+    (Turn.by(90).direction.x, 0.0),
+    (Turn.by(-90).direction.y, -1.0),
+  )
+  error = found.minus(exactly(known))
+  expect error.times(error).minus(exactly(1e-60)).sign() < 0
 }

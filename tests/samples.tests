@@ -110,6 +110,15 @@ pub fn any_placing(edit rng: random.Rng) -> (F64, F64) {
 }
 
 pub fn any_figure(edit rng: random.Rng) -> Figure {
-  boxes = [vec2(1.0, 1.0), vec2(1.0, 0.3), vec2(0.5, 1.0), vec2(1.0, 0.02)]
-  if rng.chance(0.5) { :circle } else { :box(boxes[rng.below(4)]) }
+  if rng.chance(0.5) { :circle } else { :box(any_sides(edit rng)) }
+}
+
+pub fn any_sides(edit rng: random.Rng) -> Point {
+  [vec2(1.0, 1.0), vec2(1.0, 0.3), vec2(0.5, 1.0), vec2(1.0, 0.02)][rng.below(4)]
+}
+
+// It's often parallel to some of a tangle's edges, or very nearly so.
+pub fn any_angle(edit rng: random.Rng) -> F64 {
+  special = [0.0, 90.0, -90.0, 45.0, -45.0, 5e-324, -1e-9, 89.99999999999999]
+  if rng.chance(0.5) { special[rng.below(special.size)] } else { 180.0 * rng.float() - 90.0 }
 }
