@@ -1,6 +1,7 @@
-// A box that has been turned about its center.
+// A box that has been turned about its center, and one that may turn through a span of angles.
 
 import vectors { vec2 }
+import ./angles { Angles }
 import ./figure { Figure, Measure, negligible_length }
 import ./plane { Edge, Point, Rect }
 
@@ -37,6 +38,35 @@ pub TurnedBox is Measure {
 inline fn TurnedBox.spread(self, size: Point) -> Point {
   slant = @direction.abs()
   vec2(slant.x * size.x + slant.y * size.y, slant.y * size.x + slant.x * size.y)
+}
+
+// A box that may lie at any angle of a span.
+pub type Sweep { first: TurnedBox, last: TurnedBox }
+
+pub fn Sweep.new(sides: Point, angles: Angles) -> Sweep {
+  Sweep { first: TurnedBox.new(sides, angles.least), last: TurnedBox.new(sides, angles.greatest) }
+}
+
+// The greatest distance at any of the angles. Like each of those, it's convex in the point.
+//
+// As a box turns, its distance only peaks where one of its sides squarely faces the edge's nearest
+// point. So the greatest is at such an angle, or at an end of the span.
+pub fn Sweep.distance_to_edge(self, point: Point, edge: Edge) -> F64 {
+  var greatest = max(@first.distance_to_edge(point, edge), @last.distance_to_edge(point, edge))
+  facing = line_to_nearest(point, edge)
+  (before, after) = (@first.along_sides(facing), @last.along_sides(facing))
+  room = Figure.circle.distance_to_edge(point, edge)
+  if (before.y < 0.0) != (after.y < 0.0) { greatest = max(greatest, room / @first.sides.x) }
+  if (before.x < 0.0) != (after.x < 0.0) { greatest = max(greatest, room / @first.sides.y) }
+  greatest
+}
+
+// A vector that's parallel to the shortest way from the point to the edge. Subtracting the nearest
+// point would do too, but close to a long edge that leaves only rounding.
+fn line_to_nearest(point: Point, edge: Edge) -> Point {
+  (along, to_start, to_end) = (edge.end - edge.start, edge.start - point, edge.end - point)
+  if along.max_abs_component() < negligible_length or to_start.dot(along) >= 0.0 { return to_start }
+  if to_end.dot(along) <= 0.0 { to_end } else { along.perpendicular() }
 }
 
 // More than rounding can add to or take from a distance between points of this area, at any angle.

@@ -42,3 +42,37 @@ test "a rectangle is as far as its nearest side, and an empty one is out of reac
   expect box.distance_to_rect(point, rect).is_near(nearest, 1e-12)
   expect box.distance_to_rect(point, Rect.empty()) == F64.infinity()
 }
+
+test "a sweep's distance is the greatest at any of its angles" (seed: u32) {
+  var rng = random.new(seed)
+  (sides, angles) = (samples.any_sides(edit rng), samples.any_angles(edit rng))
+  points = List.filled_by(3, _ => samples.grid_point(edit rng))
+  edge = Edge { start: points[0], end: each(points[0], points[1]) }
+  step = (angles.greatest - angles.least) / 2000.0
+  var sampled = 0.0
+  for i in 0..=2000 {
+    box = TurnedBox.new(sides, angles.least + step * F64(i))
+    sampled = max(sampled, box.distance_to_edge(points[2], edge))
+  }
+
+  // Between two samples, no point of the edge moves farther than this round the box.
+  missed = step.to_radians() * Rect.around(points).size().length() / min(sides.x, sides.y)
+  error = rounding_error(sides, Rect.around(points)) / 2.0
+  distance = Sweep.new(sides, angles).distance_to_edge(points[2], edge)
+  expect sampled - error <= distance <= sampled + missed + error
+}
+
+test "a sweep finds the one angle at which a box lies close along a long edge" (seed: u32) {
+  var rng = random.new(seed)
+  (angle, room) = (170.0 * rng.float() - 85.0, each(1e-4, 1e-8, 1e-11))
+  box = TurnedBox.new(vec2(1.0, 0.125), angle)
+  edge = Edge { start: -box.direction, end: box.direction * (1.0 + rng.float()) }
+  margin = each(1e-12, 1e-9, 1e-6)
+  angles = each(
+    Angles { least: angle - margin, greatest: angle + 1.0 },
+    Angles { least: angle - 1.0, greatest: angle + margin },
+  )
+  point = box.direction.perpendicular() * room
+  distance = Sweep.new(box.sides, angles).distance_to_edge(point, edge)
+  expect distance.is_near(8.0 * room, rounding_error(box.sides, edge.bounds()) / 2.0)
+}

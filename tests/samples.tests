@@ -3,6 +3,7 @@
 import math { tau }
 import random
 import vectors { vec2 }
+import ../geometry/angles { Angles }
 import ../geometry/figure { Figure }
 import ../geometry/plane { Point }
 import ../geometry/polygon { Polygon }
@@ -121,4 +122,23 @@ pub fn any_sides(edit rng: random.Rng) -> Point {
 pub fn any_angle(edit rng: random.Rng) -> F64 {
   special = [0.0, 90.0, -90.0, 45.0, -45.0, 5e-324, -1e-9, 89.99999999999999]
   if rng.chance(0.5) { special[rng.below(special.size)] } else { 180.0 * rng.float() - 90.0 }
+}
+
+// It may be one angle, a narrow span, a wide one or all of them.
+pub fn any_angles(edit rng: random.Rng) -> Angles {
+  if rng.chance(0.25) { return Angles { least: -90, greatest: 90 } }
+  (first, toward) = (any_angle(edit rng), any_angle(edit rng))
+  second = if rng.chance(0.5) {
+    toward
+  } else {
+    first + (toward - first) * [0.0, 1e-9, 0.1][rng.below(3)]
+  }
+
+  Angles { least: min(first, second), greatest: max(first, second) }
+}
+
+// It's often one of the ends.
+pub fn angle_in(angles: Angles, edit rng: random.Rng) -> F64 {
+  share = 1.5 * rng.float() - 0.25
+  (angles.least + (angles.greatest - angles.least) * share).clamp(angles.least, angles.greatest)
 }
