@@ -1,28 +1,39 @@
 // One polygon, made ready for a search, and the bounds on what a square of it could hold.
 //
 // A point's *clearance* is the size of the largest figure that fits around it. A square's *ceiling*
-// is a clearance that no point in it exceeds. Both allow for rounding: a clearance is never too
-// large, and a ceiling is never too small.
+// is a clearance that no point in it exceeds, at any of the square's angles. Both allow for
+// rounding: a clearance is never too large, and a ceiling is never too small.
 
+part turning
+
+import arrays
+import vectors { vec2 }
+import ../geometry/angles { Angle, Angles }
 import ../geometry/edge_tree { EdgeTree }
-import ../geometry/figure { Figure }
+import ../geometry/figure { Figure, Measure }
 import ../geometry/interior
 import ../geometry/plane { Edge, Point, Rect, are_in_range }
 import ../geometry/polygon { Polygon }
+import ../geometry/turned { Sweep, TurnedBox }
 
 pub type Clearance = F64 where it >= 0.0 and it.is_finite()
 pub type Ceiling = F64 where it.is_finite()
 type Allowance = F64 where it > 0.0 and it.is_finite()
 
 // A point that's strictly inside the polygon at that position in the caller's list.
-pub data Candidate { polygon: Size, anchor: Point, clearance: Clearance }
+pub data Candidate { polygon: Size, anchor: Point, angle: Angle = 0.0, clearance: Clearance }
+
+// Which to cut into quarters when a square is split: its bounds, or its span of angles.
+pub type Cut = bounds | angles
 
 // What examining a square showed.
-pub data Finding { ceiling: F64, candidate: Candidate? }
+pub data Finding { ceiling: F64, candidate: Candidate?, cut: Cut = :bounds }
 
 pub type Region {
   polygon: Size,
   figure: Figure,
+  // The angles that the figure may lie at.
+  pub readonly range: Angles,
   tree: EdgeTree,
   start: Point,
   rounding_error: Allowance,
@@ -49,7 +60,12 @@ pub spec fn Region.vouches_for(self, candidate: Candidate) -> Bool {
 }
 
 // Returns none if the polygon has no inside.
-pub fn Region.of(polygons: [Polygon], polygon: Size, figure: Figure) -> Region? {
+pub fn Region.of(
+  polygons: [Polygon],
+  polygon: Size,
+  figure: Figure,
+  range: Angles = Angles.only(0),
+) -> Region? {
   // Only the polygon's own points decide that, and not the figure or its place in the list.
   claim (result is none)
     == (polygons[polygon].outline.size < 3
@@ -67,16 +83,30 @@ pub fn Region.of(polygons: [Polygon], polygon: Size, figure: Figure) -> Region? 
   if polygons[polygon].outline.size < 3 { return none }
   tree = EdgeTree.new(polygons[polygon])
   start = try interior.find_point(tree)
-  rounding_error =
-    figure.rounding_error(figure.square_over(tree.outline_bounds).union(tree.bounds()))
-  Region { polygon, figure, tree, start, rounding_error }
+  area = pattern_of(figure, range).square_over(tree.outline_bounds).union(tree.bounds())
+  rounding_error = if range.is_level() {
+    figure.rounding_error(area)
+  } else {
+    turned.rounding_error(figure.extent(0.5), area)
+  }
+
+  Region { polygon, figure, range, tree, start, rounding_error }
+}
+
+// The figure whose proportions the squares have. No stretching suits a box at every angle, so one
+// that turns gets true squares, as a circle does.
+fn pattern_of(figure: Figure, range: Angles) -> Figure {
+  if range.is_level() { figure } else { :circle }
 }
 
 // The square that covers the whole polygon.
-pub fn Region.cover(self) -> Rect { @figure.square_over(@tree.outline_bounds) }
+pub fn Region.cover(self) -> Rect {
+  pattern_of(@figure, @range).square_over(@tree.outline_bounds)
+}
 
 // A figure that fits in the polygon also fits in its bounds.
 pub fn Region.ceiling(self) -> F64 {
+  if not @range.is_level() { return @ceiling_at_any_angle() }
   room = @tree.outline_bounds.size() / @figure.extent(1.0)
   min(room.x, room.y) + @rounding_error
 }
@@ -96,6 +126,7 @@ pub fn Region.resolution(self) -> F64 {
       and (magnitude.x == farthest or magnitude.y == farthest)
   }
 
+  if not @range.is_level() { return @turned_resolution(magnitude) }
   proof outweighs_spacing(farthest, @figure.length_of(magnitude), @rounding_error)
   4.0 * @rounding_error + 2.0 * F64.epsilon() * @figure.length_of(magnitude)
 }
@@ -113,31 +144,45 @@ proof fn outweighs_spacing(coordinate: F64, length: F64, error: Allowance) {
 pub fn Region.first_candidate(self) -> Candidate {
   claim @vouches_for(result)
 
-  @candidate(@start, @tree.nearest(@start, @figure).distance)
+  if @range.is_level() {
+    return @candidate(@start, 0, @tree.nearest(@start, @figure).distance)
+  }
+
+  home = @range.home()
+  @candidate(@start, home, @tree.nearest(@start, TurnedBox.new(@sides(), home)).distance)
 }
 
-fn Region.candidate(self, anchor: Point, distance: F64) -> Candidate {
-  Candidate { polygon: @polygon, anchor, clearance: max(distance - @rounding_error, 0.0) }
+fn Region.candidate(self, anchor: Point, angle: Angle, distance: F64) -> Candidate {
+  Candidate { polygon: @polygon, anchor, angle, clearance: max(distance - @rounding_error, 0.0) }
 }
 
 // `to_beat` is the best clearance so far. It only saves work on squares that can't beat it.
-pub fn Region.examine(self, square: Rect, to_beat: F64) -> Finding {
+pub fn Region.examine(self, square: Rect, angles: Angles, to_beat: F64) -> Finding {
   claim if result.candidate is some(found) { @vouches_for(found) }
 
+  if @range.is_level() {
+    @examine_level(square, to_beat)
+  } else {
+    @examine_turned(square, angles, to_beat)
+  }
+}
+
+fn Region.examine_level(self, square: Rect, to_beat: F64) -> Finding {
   center = square.center()
   nearest = @tree.nearest(center, @figure)
   is_inside = @tree.contains(center)
-  candidate: Candidate? = if is_inside { @candidate(center, nearest.distance) } else { none }
+  candidate: Candidate? = if is_inside { @candidate(center, 0, nearest.distance) } else { none }
 
   // Clearance can't grow faster than a point moves.
   reach = @figure.length_of((square.high - center).max(center - square.low)) + @rounding_error
   ceiling = if is_inside { reach + nearest.distance } else { reach - nearest.distance }
   if ceiling <= to_beat { return Finding { ceiling, candidate } }
 
-  ridge = @ridge_across(square, nearest.edge)
+  ridge = @ridge_across(square, @figure, nearest.edge)
   Finding {
     ceiling: min(ceiling, ridge.ceiling),
-    candidate: @candidate_above(max(to_beat, candidate?.clearance else 0.0), ridge) else candidate,
+    candidate: @candidate_above(max(to_beat, candidate?.clearance else 0.0), ridge, @figure, 0)
+      else candidate,
   }
 }
 
@@ -147,46 +192,58 @@ pub fn Region.examine(self, square: Rect, to_beat: F64) -> Finding {
 //
 // `crest` is a point of the square that's about equally far from those edges, and `height` is its
 // distance from the nearer one.
-data Ridge { ceiling: F64, crest: Point, height: F64 }
+data Ridge { opposite: Edge, ceiling: F64, crest: Point, height: F64 }
 
 // `near` is the edge that's nearest to the square's center.
-fn Region.ridge_across(self, square: Rect, near: Edge) -> Ridge {
+fn Region.ridge_across(self, square: Rect, figure: any Measure, near: Edge) -> Ridge {
   corners = square.corners()
-  to_near = @distances(corners, near)
+  to_near = distances(figure, corners, near)
   farthest = to_near.find_max_by(distance => distance) else panic("a square has corners")
-  opposite = @tree.nearest(corners[farthest], @figure).edge
-  to_opposite = @distances(corners, opposite)
-
-  // No point's clearance exceeds its distance from either edge, or the mean of the two. All three
-  // are convex, so each is at its largest in a corner. That holds whichever edges are picked.
-  var most_opposite = 0.0, most_mean = 0.0
-  for corner in 0..4 {
-    most_opposite = max(most_opposite, to_opposite[corner])
-    most_mean = max(most_mean, (to_near[corner] + to_opposite[corner]) / 2.0)
-  }
+  opposite = @tree.nearest(corners[farthest], figure).edge
+  to_opposite = distances(figure, corners, opposite)
 
   // The near edge is the nearer at the center, and the opposite one is at the farthest corner.
   center = square.center()
-  lead = @figure.distance_to_edge(center, opposite) - @figure.distance_to_edge(center, near)
+  lead = figure.distance_to_edge(center, opposite) - figure.distance_to_edge(center, near)
   lag = to_near[farthest] - to_opposite[farthest]
   share = if lead >= 0.0 and lag > 0.0 { lead / (lead + lag) } else { 1.0 }
   crest = center + (corners[farthest] - center) * share
   Ridge {
-    ceiling: min(min(to_near[farthest], most_opposite), most_mean) + @rounding_error,
+    opposite,
+    ceiling: @ceiling_between(to_near, to_opposite),
     crest,
-    height: min(@figure.distance_to_edge(crest, near), @figure.distance_to_edge(crest, opposite)),
+    height: min(figure.distance_to_edge(crest, near), figure.distance_to_edge(crest, opposite)),
   }
 }
 
-fn Region.distances(self, corners: [Point; 4], edge: Edge) -> [F64; 4] {
+// No point's clearance exceeds its distance from either of two edges, or the mean of the two. All
+// three are convex, so each is at its largest in a corner. That holds whichever edges are picked.
+fn Region.ceiling_between(self, to_near: [F64; 4], to_opposite: [F64; 4]) -> F64 {
+  var most_near = 0.0, most_opposite = 0.0, most_mean = 0.0
+  for corner in 0..4 {
+    most_near = max(most_near, to_near[corner])
+    most_opposite = max(most_opposite, to_opposite[corner])
+    most_mean = max(most_mean, (to_near[corner] + to_opposite[corner]) / 2.0)
+  }
+
+  min(min(most_near, most_opposite), most_mean) + @rounding_error
+}
+
+fn distances(figure: any Measure, corners: [Point; 4], edge: Edge) -> [F64; 4] {
   var distances = [0.0; 4]
-  for index, corner in corners { distances[index] = @figure.distance_to_edge(corner, edge) }
+  for index, corner in corners { distances[index] = figure.distance_to_edge(corner, edge) }
   distances
 }
 
 // Returns the ridge's crest, if it's inside and has more than this clearance.
-fn Region.candidate_above(self, clearance: F64, ridge: Ridge) -> Candidate? {
+fn Region.candidate_above(
+  self,
+  clearance: F64,
+  ridge: Ridge,
+  figure: any Measure,
+  angle: Angle,
+) -> Candidate? {
   if ridge.height - @rounding_error <= clearance { return none }
-  candidate = @candidate(ridge.crest, @tree.nearest(ridge.crest, @figure).distance)
+  candidate = @candidate(ridge.crest, angle, @tree.nearest(ridge.crest, figure).distance)
   if candidate.clearance > clearance and @tree.contains(ridge.crest) { candidate } else { none }
 }

@@ -109,7 +109,7 @@ fn split(edit frontier: Frontier, region: Region, square: Square) {
       parts[done].region == square.region and identical(parts[done].bounds, quarters[done])
     }
 
-    finding = region.examine(bounds, frontier.best.clearance)
+    finding = region.examine(bounds, region.range, frontier.best.clearance)
     if finding.candidate is some(candidate) { frontier.offer(candidate) }
 
     // A part can't hold more than the whole, so more work never widens the gap.
