@@ -4,6 +4,7 @@
 pub module
 
 import vectors { vec2 }
+import ./geometry/angles { Angles }
 import ./geometry/figure { Figure }
 import ./geometry/plane { are_in_range, is_in_range, max_magnitude }
 import ./geometry/polygon as polygons
@@ -71,7 +72,7 @@ pub fn largest_circle(shape: [Polygon], tolerance: F64, budget: Int) -> Spot fai
     identical(result.width, result.clearance * 2.0) and identical(result.height, result.width)
   }
 
-  claim before search.run(regions, _, _) { are_regions_of(regions, shape, :circle) }
+  claim before search.run(regions, _, _, _) { are_regions_of(regions, shape, :circle) }
   claim if fails problem { is_true_of(problem, shape, :circle, tolerance, budget) }
   claim never fails :bad_proportions
 
@@ -94,7 +95,7 @@ pub fn largest_box(shape: [Polygon], width: F64, height: F64, tolerance: F64, bu
   }
 
   spec box = Figure.box(vec2(width, height) / max(width, height))
-  claim before search.run(regions, _, _) { are_regions_of(regions, shape, box) }
+  claim before search.run(regions, _, _, _) { are_regions_of(regions, shape, box) }
   claim if fails problem { is_true_of(problem, shape, box, tolerance, budget) }
   claim (fails :bad_proportions)
     == not (0.0 < width < F64.infinity()
@@ -170,7 +171,7 @@ fn find_spot(shape: [Polygon], figure: Figure, tolerance: F64, budget: Int) -> S
     identical(vec2(result.width, result.height), figure.extent(result.clearance))
   }
 
-  claim before search.run(regions, _, _) { are_regions_of(regions, shape, figure) }
+  claim before search.run(regions, _, _, _) { are_regions_of(regions, shape, figure) }
   claim if fails problem { is_true_of(problem, shape, figure, tolerance, budget) }
   claim never fails :bad_proportions
   claim if succeeds { Region.examine.calls.size == result.squares_examined }
@@ -194,7 +195,7 @@ fn find_spot(shape: [Polygon], figure: Figure, tolerance: F64, budget: Int) -> S
   }
 
   if regions.is_empty() { fail :no_interior }
-  outcome = search.run(regions, tolerance, budget)
+  outcome = search.run(regions, Angles.only(0), tolerance, budget)
   best = outcome.best
 
   // The search asked its index, and this asks the caller's own polygon.

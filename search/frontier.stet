@@ -1,11 +1,12 @@
 // What a search knows so far: the best candidate, and the squares that might still beat it. This is
 // the only module that can discard a square.
 
+import ../geometry/angles { Angles }
 import ../geometry/plane { Point, Rect }
-import ./region { Candidate, Ceiling }
+import ./region { Candidate, Ceiling, Cut }
 
 // `region` is a position in the search's list of regions.
-pub data Square { region: Size, bounds: Rect, ceiling: Ceiling }
+pub data Square { region: Size, bounds: Rect, angles: Angles, ceiling: Ceiling, cut: Cut = :bounds }
 
 data Entry { square: Square, arrival: Int }
 
@@ -26,11 +27,11 @@ pub type Frontier {
   // No square is discarded unless it can't beat the best by more than the tolerance.
   claim every square in @discarded { square.ceiling - @best.clearance <= @tolerance }
 
-// A point of one of the search's regions.
-pub data Place { region: Size, point: Point }
+// A point of one of the search's regions, and an angle for the figure there.
+pub data Place { region: Size, point: Point, angle: F64 }
 
 pub spec fn Square.holds(self, place: Place) -> Bool {
-  @region == place.region and @bounds.holds(place.point)
+  @region == place.region and @bounds.holds(place.point) and @angles.holds(place.angle)
 }
 
 // Whether the place is in a square that's open or that has been discarded.
@@ -122,7 +123,16 @@ pub fn Frontier.gap(self) -> F64 {
   claim every entry in @open.items() { @lead_of(entry.square.ceiling) <= result }
   claim every square in @discarded { @lead_of(square.ceiling) <= result }
 
+  @lead_of(@ceiling())
+}
+
+// A clearance that nothing in any square, open or discarded, exceeds.
+pub fn Frontier.ceiling(self) -> F64 {
+  claim every entry in @open.items() { entry.square.ceiling <= result }
+  claim every square in @discarded { square.ceiling <= result }
+  claim @best.clearance <= result
+
   var ceiling = max(@discarded_ceiling, @best.clearance)
   if @next_square() is some(square) { ceiling = max(ceiling, square.ceiling) }
-  @lead_of(ceiling)
+  ceiling
 }

@@ -4,7 +4,9 @@ fn candidate(clearance: F64) -> Candidate {
   Candidate { polygon: 0, anchor: vec2(0.0, 0.0), clearance }
 }
 
-fn square(ceiling: F64) -> Square { Square { region: 0, bounds: Rect.empty(), ceiling } }
+fn square(ceiling: F64) -> Square {
+  Square { region: 0, bounds: Rect.empty(), angles: Angles.only(0), ceiling }
+}
 
 test "a square at the tolerance is discarded but still counts, and one just past it is kept" {
   var frontier = Frontier.new(candidate(1), 0.5)

@@ -1,5 +1,11 @@
 // The search itself, which keeps splitting the most promising square.
+//
+// A box that may turn needs a second frontier, for the home angle alone. The *leader* is the
+// largest box so far at any angle. If it's turned, it only becomes the answer once it beats every
+// ceiling at the home angle.
 
+import arrays
+import ../geometry/angles { Angles }
 import ./frontier { Frontier, Place, Square }
 import ./region { Candidate, Region }
 
@@ -14,7 +20,7 @@ pub type Ending =
 
 pub data Outcome { best: Candidate, gap: F64, squares_examined: Size, ending: Ending }
 
-pub fn run(regions: [Region], tolerance: F64, budget: Int) -> Outcome {
+pub fn run(regions: [Region], range: Angles, tolerance: F64, budget: Int) -> Outcome {
   require not regions.is_empty(), tolerance >= 0.0, budget >= 0
 
   claim result.squares_examined <= budget
@@ -42,17 +48,24 @@ pub fn run(regions: [Region], tolerance: F64, budget: Int) -> Outcome {
 
   // The gap speaks for every point of every region, and is measured from the spot that's returned.
   claim any Frontier.gap(frontier) returned gap {
-    covers_all(frontier, regions)
+    covers_all(frontier, regions, range)
       and identical(gap, result.gap)
       and identical(frontier.best, result.best)
   }
 
-  var frontier = cover(regions, tolerance), squares_examined = 0, ending = Ending.within_tolerance
+  var leader = best_start(regions), squares_examined = 0, ending = Ending.within_tolerance
+  var frontier = cover(regions, range, leader, tolerance)
+
+  // A turned box may win by less than the tolerance, so the home angle's search has none.
+  var home = Frontier.new(leader, 0)
+  if not range.is_fixed() { home = cover(regions, Angles.only(range.home()), leader, 0) }
+
   while frontier.most_promising() is some(square) {
     // Splitting and discarding lose no point, so the gap speaks for all of them at the end.
-    invariant covers_all(frontier, regions)
+    invariant covers_all(frontier, regions, range)
 
-    region = regions[square.region]
+    rival = rival_at_home(home, frontier.best, square.ceiling - leader.clearance)
+    region = regions[(rival else square).region]
     if frontier.lead_of(square.ceiling) <= region.resolution() {
       ending = :out_of_precision
       break
@@ -63,58 +76,98 @@ pub fn run(regions: [Region], tolerance: F64, budget: Int) -> Outcome {
       break
     }
 
-    split(edit frontier, region, square)
+    if rival is some(home_square) {
+      found = split(edit home, region, home_square, home.best)
+      home.offer(found)
+      frontier.offer(found)
+      if found.clearance > leader.clearance { leader = found }
+    } else {
+      leader = split(edit frontier, region, square, leader)
+    }
+
+    if leader.angle == range.home() or leader.clearance > home.ceiling() { frontier.offer(leader) }
     squares_examined += 4
   }
 
   Outcome { best: frontier.best, gap: frontier.gap(), squares_examined, ending }
 }
 
-spec fn covers_all(frontier: Frontier, regions: [Region]) -> Bool {
+// Returns the home angle's most promising square, if it leads the answer by at least `lead`. So
+// the search with more doubt goes next, and neither can starve the other.
+fn rival_at_home(home: Frontier, answer: Candidate, lead: F64) -> Square? {
+  square = try home.most_promising()
+  if square.ceiling - answer.clearance >= lead { square } else { none }
+}
+
+spec fn covers_all(frontier: Frontier, regions: [Region], angles: Angles) -> Bool {
   every place: Place {
-    if place.region < regions.size and regions[place.region].cover().holds(place.point) {
+    if place.region < regions.size
+        and regions[place.region].cover().holds(place.point)
+        and angles.holds(place.angle) {
       frontier.covers(place)
     }
   }
 }
 
-// Starts with one candidate and one square for each region. Those squares aren't examined, since
-// their ceilings come from the regions' bounds.
-fn cover(regions: [Region], tolerance: F64) -> Frontier {
-  claim covers_all(result, regions)
-  claim any region in regions { region.vouches_for(result.best) }
+// The best of the regions' first candidates, which are at the home angle. The earliest wins a tie.
+fn best_start(regions: [Region]) -> Candidate {
+  claim any region in regions { region.vouches_for(result) }
 
-  var frontier = Frontier.new(regions[0].first_candidate(), tolerance)
-  for region in regions[1..] { frontier.offer(region.first_candidate()) }
+  var best = regions[0].first_candidate()
+  for region in regions[1..] {
+    candidate = region.first_candidate()
+    if candidate.clearance > best.clearance { best = candidate }
+  }
+
+  best
+}
+
+// Starts with one square for each region. Those squares aren't examined, since their ceilings come
+// from the regions' bounds.
+fn cover(regions: [Region], angles: Angles, first: Candidate, tolerance: F64) -> Frontier {
+  claim covers_all(result, regions, angles)
+  claim identical(result.best, first)
+
+  var frontier = Frontier.new(first, tolerance)
   for index, region in regions {
-    frontier.add(Square { region: index, bounds: region.cover(), ceiling: region.ceiling() })
+    frontier.add(Square {
+      region: index,
+      bounds: region.cover(),
+      angles,
+      ceiling: region.ceiling(),
+    })
   }
 
   frontier
 }
 
-fn split(edit frontier: Frontier, region: Region, square: Square) {
+// Returns the best candidate in the square's parts, or `to_beat` if none is better.
+fn split(edit frontier: Frontier, region: Region, square: Square, to_beat: Candidate) -> Candidate {
   proved require identical(frontier.next_square(), some(square))
 
   claim Region.examine.calls.size == 4
-  claim identical(frontier.best, old frontier.best) or region.vouches_for(frontier.best)
+  claim identical(result, to_beat) or region.vouches_for(result)
   claim every place: Place {
     if (old frontier).covers(place) { frontier.covers(place) }
   }
 
-  var parts = [square; 4]
-  quarters = square.bounds.quarters()
-  for index, bounds in quarters {
-    invariant every done in 0..index {
-      parts[done].region == square.region and identical(parts[done].bounds, quarters[done])
-    }
-
-    finding = region.examine(bounds, region.range, frontier.best.clearance)
-    if finding.candidate is some(candidate) { frontier.offer(candidate) }
+  var best = to_beat, parts = quarters_of(square)
+  for edit part in parts {
+    finding = region.examine(part.bounds, part.angles, best.clearance)
+    if finding.candidate is some(found) and found.clearance > best.clearance { best = found }
 
     // A part can't hold more than the whole, so more work never widens the gap.
-    parts[index] = Square { ..square, bounds, ceiling: min(finding.ceiling, square.ceiling) }
+    part.ceiling = min(finding.ceiling, square.ceiling)
+    part.cut = finding.cut
   }
 
   frontier.split(parts)
+  best
+}
+
+fn quarters_of(square: Square) -> [Square; 4] {
+  match square.cut {
+    :bounds => arrays.map(square.bounds.quarters(), bounds => Square { ..square, bounds })
+    :angles => arrays.map(square.angles.quarters(), angles => Square { ..square, angles })
+  }
 }
