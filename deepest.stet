@@ -1,13 +1,14 @@
-// Finds the point inside a shape that's farthest from its edges, or the best center for a box of
-// given proportions. It suits placing a label or a marker.
+// Finds the point inside a shape that's farthest from its edges, or the best center and angle for a
+// box of given proportions. It suits placing a label or a marker.
 
 pub module
 
 import vectors { vec2 }
-import ./geometry/angles { Angles }
+import ./geometry/angles { Angles, level }
 import ./geometry/figure { Figure }
 import ./geometry/plane { are_in_range, is_in_range, max_magnitude }
 import ./geometry/polygon as polygons
+import ./geometry/turned { TurnedBox }
 import ./search/region { Region }
 import ./search/search
 
@@ -36,7 +37,31 @@ pub data Spot {
   ending: Ending,
 }
 
-pub type Problem = bad_point(Vertex) | bad_tolerance | bad_budget | bad_proportions | no_interior
+// A Spot's fields, and how its box lies. `width` and `height` are the box's own sides, and `gap`
+// speaks for every allowed angle.
+pub data TurnedSpot {
+  anchor: Point,
+  polygon: Size,
+  clearance: F64,
+  width: F64,
+  height: F64,
+  gap: F64,
+  squares_examined: Size,
+  ending: Ending,
+  // The direction of the box's width, in degrees. 0 is along the x axis, and 90 along the y axis.
+  angle: F64,
+  // All four, as a ring that can be drawn or passed as a hole. It starts at the corner that would
+  // have the least x and y at angle 0, and goes along the width first.
+  corners: List<Point>,
+}
+
+pub type Problem =
+  | bad_point(Vertex)
+  | bad_tolerance
+  | bad_budget
+  | bad_proportions
+  | no_interior
+  | bad_angles
 
 // Says where in a shape a point is, counting from 0. `hole` is none for a point of the outline.
 pub data Vertex { polygon: Size, hole: Size?, index: Size }
@@ -54,6 +79,7 @@ Problem is Shown {
       :bad_proportions =>
         "a box's sides have to be finite, positive and within a factor of {max_magnitude}"
       :no_interior => "the shape has no inside, or only one that's too thin for an F64 to measure"
+      :bad_angles => "the angles have to be from -90 to 90 degrees, with the least one first"
     }
   }
 }
@@ -72,11 +98,14 @@ pub fn largest_circle(shape: [Polygon], tolerance: F64, budget: Int) -> Spot fai
     identical(result.width, result.clearance * 2.0) and identical(result.height, result.width)
   }
 
-  claim before search.run(regions, _, _, _) { are_regions_of(regions, shape, :circle) }
-  claim if fails problem { is_true_of(problem, shape, :circle, tolerance, budget) }
+  claim before search.run(regions, _, _, _) { are_regions_of(regions, shape, :circle, level) }
+  claim if fails problem {
+    is_true_of(problem, shape, :circle, level, tolerance, budget)
+  }
+
   claim never fails :bad_proportions
 
-  find_spot(shape, :circle, tolerance, budget)
+  find_spot(shape, :circle, level, tolerance, budget).spot
 }
 
 // Does the same for a box whose sides are parallel to the axes, and in the ratio `width` to
@@ -95,17 +124,51 @@ pub fn largest_box(shape: [Polygon], width: F64, height: F64, tolerance: F64, bu
   }
 
   spec box = Figure.box(vec2(width, height) / max(width, height))
-  claim before search.run(regions, _, _, _) { are_regions_of(regions, shape, box) }
-  claim if fails problem { is_true_of(problem, shape, box, tolerance, budget) }
+  claim before search.run(regions, _, _, _) { are_regions_of(regions, shape, box, level) }
+  claim if fails problem { is_true_of(problem, shape, box, level, tolerance, budget) }
   claim (fails :bad_proportions)
     == not (0.0 < width < F64.infinity()
       and 0.0 < height < F64.infinity()
       and min(width, height) / max(width, height) >= 1e-100)
 
+  find_spot(shape, :box(sides_of(width, height)), level, tolerance, budget).spot
+}
+
+// Does the same for a box that may lie at any angle from `least_angle` to `greatest_angle`, in
+// degrees. It stays at the allowed angle that's nearest to 0, unless turning makes it larger than
+// it could be anywhere at that angle.
+pub fn largest_turned_box(
+  shape: [Polygon],
+  width: F64,
+  height: F64,
+  least_angle: F64,
+  greatest_angle: F64,
+  tolerance: F64,
+  budget: Int,
+) -> TurnedSpot fails Problem {
+  sides = sides_of(width, height)
+  range = Angles.between(least_angle, greatest_angle) else fail :bad_angles
+  Placing { spot, angle } = find_spot(shape, :box(sides), range, tolerance, budget)
+  TurnedSpot {
+    anchor: spot.anchor,
+    polygon: spot.polygon,
+    clearance: spot.clearance,
+    width: spot.width,
+    height: spot.height,
+    gap: spot.gap,
+    squares_examined: spot.squares_examined,
+    ending: spot.ending,
+    angle,
+    corners: TurnedBox.new(sides, angle).corners(spot.anchor, spot.clearance),
+  }
+}
+
+// Scales a box so that its longer side is 1.
+fn sides_of(width: F64, height: F64) -> Point fails Problem {
   sides = vec2(width, height) / max(width, height)
   is_sound = width > 0.0 and height > 0.0 and sides.is_finite()
   if not is_sound or min(sides.x, sides.y) < 1.0 / max_magnitude { fail :bad_proportions }
-  find_spot(shape, :box(sides), tolerance, budget)
+  sides
 }
 
 spec fn keeps_promises(spot: Spot, shape: [Polygon], tolerance: F64, budget: Int) -> Bool {
@@ -133,6 +196,7 @@ spec fn is_true_of(
   problem: Problem,
   shape: [Polygon],
   figure: Figure,
+  range: Angles,
   tolerance: F64,
   budget: Int,
 ) -> Bool {
@@ -140,8 +204,8 @@ spec fn is_true_of(
     :bad_point(vertex) => point_at(vertex, shape) is some(point) and not is_in_range(point)
     :bad_tolerance => not (tolerance >= 0.0)
     :bad_budget => budget < 0
-    :bad_proportions => true  // `largest_box` claims exactly when.
-    :no_interior => are_regions_of([], shape, figure)
+    :bad_proportions | :bad_angles => true  // Each call claims exactly when.
+    :no_interior => are_regions_of([], shape, figure, range)
   }
 }
 
@@ -153,30 +217,39 @@ spec fn point_at(vertex: Vertex, shape: [Polygon]) -> Point? {
 
 // Each polygon in which a first point can be found has its region in the list, and that region's
 // first square holds all of its inside. Nothing else is in the list.
-spec fn are_regions_of(regions: [Region], shape: [Polygon], figure: Figure) -> Bool {
-  (every listed in regions { listed.is_from(shape, figure) }) and every index in 0..shape.size {
-    if Region.of(shape, index, figure) returns some(region) {
-      (any listed in regions { identical(listed, region) }) and every point: Point {
-        if shape[index].contains(point) { region.cover().holds(point) }
+spec fn are_regions_of(regions: [Region], shape: [Polygon], figure: Figure, range: Angles) -> Bool {
+  (every listed in regions { listed.is_from(shape, figure, range) })
+    and every index in 0..shape.size {
+      if Region.of(shape, index, figure, range) returns some(region) {
+        (any listed in regions { identical(listed, region) }) and every point: Point {
+          if shape[index].contains(point) { region.cover().holds(point) }
+        }
       }
     }
-  }
 }
 
-fn find_spot(shape: [Polygon], figure: Figure, tolerance: F64, budget: Int) -> Spot fails Problem {
+data Placing { spot: Spot, angle: F64 }
+
+fn find_spot(
+  shape: [Polygon],
+  figure: Figure,
+  range: Angles,
+  tolerance: F64,
+  budget: Int,
+) -> Placing fails Problem {
   proved require figure.is_sound()
 
-  claim if succeeds { keeps_promises(result, shape, tolerance, budget) }
+  claim if succeeds { keeps_promises(result.spot, shape, tolerance, budget) }
   claim if succeeds {
-    identical(vec2(result.width, result.height), figure.extent(result.clearance))
+    identical(vec2(result.spot.width, result.spot.height), figure.extent(result.spot.clearance))
   }
 
-  claim before search.run(regions, _, _, _) { are_regions_of(regions, shape, figure) }
-  claim if fails problem { is_true_of(problem, shape, figure, tolerance, budget) }
+  claim before search.run(regions, _, _, _) { are_regions_of(regions, shape, figure, range) }
+  claim if fails problem { is_true_of(problem, shape, figure, range, tolerance, budget) }
   claim never fails :bad_proportions
-  claim if succeeds { Region.examine.calls.size == result.squares_examined }
+  claim if succeeds { Region.examine.calls.size == result.spot.squares_examined }
   claim if succeeds {
-    any search.run returned outcome { reports(result, outcome) }
+    any search.run returned outcome { reports(result.spot, outcome) }
   }
 
   if tolerance.is_nan() or tolerance < 0.0 { fail :bad_tolerance }
@@ -186,16 +259,16 @@ fn find_spot(shape: [Polygon], figure: Figure, tolerance: F64, budget: Int) -> S
   var regions = List<Region>()
   for index in 0..shape.size {
     invariant every done in 0..index {
-      if Region.of(shape, done, figure) returns some(region) {
+      if Region.of(shape, done, figure, range) returns some(region) {
         any listed in regions { identical(listed, region) }
       }
     }
 
-    if Region.of(shape, index, figure) is some(region) { regions.push(region) }
+    if Region.of(shape, index, figure, range) is some(region) { regions.push(region) }
   }
 
   if regions.is_empty() { fail :no_interior }
-  outcome = search.run(regions, Angles.only(0), tolerance, budget)
+  outcome = search.run(regions, range, tolerance, budget)
   best = outcome.best
 
   // The search asked its index, and this asks the caller's own polygon.
@@ -204,7 +277,7 @@ fn find_spot(shape: [Polygon], figure: Figure, tolerance: F64, budget: Int) -> S
   }
 
   extent = figure.extent(best.clearance)
-  Spot {
+  spot = Spot {
     anchor: best.anchor,
     polygon: best.polygon,
     clearance: best.clearance,
@@ -214,6 +287,8 @@ fn find_spot(shape: [Polygon], figure: Figure, tolerance: F64, budget: Int) -> S
     squares_examined: outcome.squares_examined,
     ending: outcome.ending,
   }
+
+  Placing { spot, angle: best.angle }
 }
 
 spec fn has_sound_points(polygon: Polygon) -> Bool {

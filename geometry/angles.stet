@@ -5,6 +5,9 @@ pub type Angle = F64 where -90.0 <= it <= 90.0
 // It includes both of its ends.
 pub data Angles { least: Angle, greatest: Angle } where least <= greatest
 
+// The range of a figure that doesn't turn.
+pub const level = Angles { least: 0, greatest: 0 }
+
 // Returns none unless -90 ≤ least ≤ greatest ≤ 90.
 pub fn Angles.between(least: F64, greatest: F64) -> Angles? {
   if -90.0 <= least <= greatest <= 90.0 { Angles { least, greatest } } else { none }

@@ -13,6 +13,18 @@ pub fn TurnedBox.new(sides: Point, angle: F64) -> TurnedBox {
   TurnedBox { sides, direction: vec2(angle.to_radians().cos(), angle.to_radians().sin()) }
 }
 
+// They start at the one that has the least x and y at angle 0, and go along the width first.
+pub fn TurnedBox.corners(self, center: Point, size: F64) -> List<Point> {
+  along = @direction * (@sides.x * size)
+  across = vec2(-@direction.y, @direction.x) * (@sides.y * size)
+  [
+    center - (along + across),
+    center + (along - across),
+    center + (along + across),
+    center - (along - across),
+  ]
+}
+
 // How far an offset goes along the box's width, and along its height.
 inline fn TurnedBox.along_sides(self, offset: Point) -> Point {
   vec2(@direction.dot(offset), @direction.cross(offset))

@@ -40,11 +40,12 @@ pub type Region {
 }
 
 // It measures with this figure, against the edges of the polygon at its position in the shape.
-pub spec fn Region.is_from(self, shape: [Polygon], figure: Figure) -> Bool {
+pub spec fn Region.is_from(self, shape: [Polygon], figure: Figure, range: Angles) -> Bool {
   opaque
 
   @polygon < shape.size
     and identical(@figure, figure)
+    and identical(@range, range)
     and not shape[@polygon].outline.is_empty()
     and if EdgeTree.new(shape[@polygon]) returns tree { identical(@tree, tree) }
 }
@@ -60,18 +61,13 @@ pub spec fn Region.vouches_for(self, candidate: Candidate) -> Bool {
 }
 
 // Returns none if the polygon has no inside.
-pub fn Region.of(
-  polygons: [Polygon],
-  polygon: Size,
-  figure: Figure,
-  range: Angles = Angles.only(0),
-) -> Region? {
+pub fn Region.of(polygons: [Polygon], polygon: Size, figure: Figure, range: Angles) -> Region? {
   // Only the polygon's own points decide that, and not the figure or its place in the list.
   claim (result is none)
     == (polygons[polygon].outline.size < 3
       or interior.find_point(EdgeTree.new(polygons[polygon])) is none)
 
-  claim if result is some(region) { region.is_from(polygons, figure) }
+  claim if result is some(region) { region.is_from(polygons, figure, range) }
   claim if result is some(region)
       and figure.is_sound()
       and are_in_range(polygons[polygon].outline) {

@@ -1,15 +1,16 @@
 import random
 import vectors { vec2 }
+import ../geometry/angles { level }
 import ../tests/exact
 import ../tests/samples { rectangle, ring }
 
 fn region_of(polygon: Polygon, figure: Figure) -> Region {
-  Region.of([polygon], 0, figure) else panic("the polygon has an inside")
+  Region.of([polygon], 0, figure, level) else panic("the polygon has an inside")
 }
 
 test "a polygon with no inside has no region" {
   outline = ring([(0, 0), (1, 1), (2, 2)])[..each(0..=3)]
-  expect Region.of([Polygon { outline }], 0, :circle) is none
+  expect Region.of([Polygon { outline }], 0, :circle, level) is none
 }
 
 test "a polygon's bounds limit what fits in it" {
@@ -44,7 +45,7 @@ test "candidates fit, and no point in a square beats its ceiling" (seed: u32) {
   var rng = random.new(seed)
   polygon = samples.tangle(edit rng)
   figure = samples.any_figure(edit rng)
-  region = Region.of([polygon], 0, figure) else return
+  region = Region.of([polygon], 0, figure, level) else return
   first = region.first_candidate()
   expect exact.fits(polygon, figure, first.clearance, first.anchor)
 

@@ -1,14 +1,13 @@
 import vectors { vec2 }
+import ../geometry/angles { level }
 import ../geometry/plane { Point }
 import ../geometry/polygon { Polygon }
 import ../tests/samples { rectangle, ring }
 
-const level = Angles.only(0)
-
 // The largest circle in this triangle has its center at (1, 1), and a radius of 1.
 fn triangle() -> List<Region> {
   polygon = Polygon { outline: ring([(0, 0), (4, 0), (0, 3)]) }
-  [Region.of([polygon], 0, :circle) else panic("a triangle has an inside")]
+  [Region.of([polygon], 0, :circle, level) else panic("a triangle has an inside")]
 }
 
 test "it closes in on a triangle's incircle" {
@@ -31,7 +30,8 @@ test "a tolerance of 0 ends when the gap is down to rounding" {
 
 test "a rectangle needs no squares" {
   polygon = Polygon { outline: rectangle(0, 0, 1000, 1) }
-  outcome = run([Region.of([polygon], 0, :circle) else panic("it has an inside")], level, 1e-9, 0)
+  outcome =
+    run([Region.of([polygon], 0, :circle, level) else panic("it has an inside")], level, 1e-9, 0)
   expect outcome.ending == :within_tolerance and outcome.best.anchor.x == 500.0
 }
 
