@@ -25,6 +25,13 @@ pub fn TurnedBox.corners(self, center: Point, size: F64) -> List<Point> {
   ]
 }
 
+// The offset of the corner that points most nearly at the edge, when the box's size is 1.
+pub fn TurnedBox.corner_toward(self, center: Point, edge: Edge) -> Point {
+  line = line_to_nearest(center, edge)
+  way = @along_sides(if line.dot(edge.start - center) < 0.0 { -line } else { line })
+  vec2(@sides.x.copysign(way.x), @sides.y.copysign(way.y)).rotate(@direction)
+}
+
 // How far an offset goes along the box's width, and along its height.
 inline fn TurnedBox.along_sides(self, offset: Point) -> Point {
   vec2(@direction.dot(offset), @direction.cross(offset))

@@ -17,26 +17,70 @@ fn Region.examine_turned(self, square: Rect, angles: Angles, to_beat: F64) -> Fi
     @candidate_above(max(to_beat, central?.clearance else 0.0), ridge, box, angle) else central
 
   at_middle = min(limit, ridge.ceiling)
-  if angles.is_fixed() { return Finding { ceiling: at_middle, candidate } }
+  var ceiling = at_middle
+  if not angles.is_fixed() {
+    ceiling = min(limit, @swept_ceiling(square, angles, nearest.edge, ridge.opposite))
+  }
 
-  sweep = Sweep.new(@sides(), angles)
-  to_near = arrays.map(square.corners(), corner => sweep.distance_to_edge(corner, nearest.edge))
-  to_opposite =
-    arrays.map(square.corners(), corner => sweep.distance_to_edge(corner, ridge.opposite))
-  ceiling = min(limit, @ceiling_between(to_near, to_opposite))
+  best = max(to_beat, candidate?.clearance else 0.0)
+  if is_inside and @overhang(square, angles, box, nearest, best, ceiling) is some(finding) {
+    return Finding { ..finding, candidate }
+  }
 
   // Part of the ceiling's lead comes from the span, and the rest from the square's size.
-  best = max(to_beat, candidate?.clearance else 0.0)
-  cut: Cut = if ceiling - at_middle > at_middle - best { :angles } else { :bounds }
+  cut: Cut = if ceiling - at_middle > max(at_middle - best, 0.0) { :angles } else { :bounds }
   Finding { ceiling, candidate, cut }
+}
+
+fn Region.swept_ceiling(self, square: Rect, angles: Angles, near: Edge, opposite: Edge) -> F64 {
+  sweep = Sweep.new(@sides(), angles)
+  to_near = arrays.map(square.corners(), corner => sweep.distance_to_edge(corner, near))
+  to_opposite = arrays.map(square.corners(), corner => sweep.distance_to_edge(corner, opposite))
+  @ceiling_between(to_near, to_opposite)
+}
+
+// How much farther a corner is pushed than it can move, to allow for a shore that slants.
+const overshoot = 1.3
+
+// A long box can slip past any one short edge, so along a shore the edges give high ceilings. This
+// grows the box beyond the nearest edge, and to at least `best`. If its corner is then too far
+// outside for any move in the square or the span to bring it back, that size is a ceiling.
+// Returns none unless that shows one that's lower than `known`.
+fn Region.overhang(
+  self,
+  square: Rect,
+  angles: Angles,
+  box: TurnedBox,
+  nearest: Nearest,
+  best: F64,
+  known: F64,
+) -> Finding? {
+  swing = max(angles.greatest - angles.middle(), angles.middle() - angles.least).to_radians()
+  if swing * overshoot >= 1.0 { return none }
+
+  (center, shift) = (square.center(), reach_of(square))
+  arm = box.corner_toward(center, nearest.edge)
+  needed = (nearest.distance + overshoot * shift / arm.length()) / (1.0 - overshoot * swing)
+  size = max(best, needed)
+  if size >= known { return none }
+
+  // The corner's own coordinates round too, which matters far from the origin.
+  corner = center + arm * size
+  arc = size * arm.length() * swing
+  play = shift + arc + (corner - center - arm * size).length() + @rounding_error
+  if @tree.contains(corner) or @tree.nearest(corner, Figure.circle).distance <= play { return none }
+  Finding { ceiling: size, candidate: none, cut: if arc > 1.5 * shift { :angles } else { :bounds } }
+}
+
+// How far a point of the square can be from its center.
+fn reach_of(square: Rect) -> F64 {
+  (square.high - square.center()).max(square.center() - square.low).length()
 }
 
 // At any angle, a box holds the circle that's as wide as its shorter side. If a square's center is
 // outside the polygon, only what's left of the square beyond the nearest edge has room for one.
 fn Region.ceiling_from_outside(self, square: Rect) -> F64 {
-  center = square.center()
-  reach = (square.high - center).max(center - square.low).length()
-  radius = reach - @tree.nearest(center, Figure.circle).distance
+  radius = reach_of(square) - @tree.nearest(square.center(), Figure.circle).distance
   radius / min(@sides().x, @sides().y) + @rounding_error
 }
 

@@ -133,3 +133,11 @@ test "a label's corners can be passed as a hole, to keep the next one clear" {
   second = label([Polygon { ..parcel(), holes: [first.corners] }])
   expect 6.0 < second.clearance < 11.0
 }
+
+test "a long label in a lake with many short edges is settled in thousands of squares" {
+  shore = samples.round(500, 100).map(point => (point * vec2(1.0, 0.5)).rotate(vec2(0.8, 0.6)))
+  (ratio, budget) = each((8.0, 4000), (30.0, 10_000))
+  spot = label([Polygon { outline: shore }], width: ratio, budget: budget)
+  expect spot.ending == :within_tolerance
+  expect spot.clearance.is_near(100.0 / F64(1).hypot(2.0 / ratio), 0.11)
+}
