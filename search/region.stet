@@ -9,7 +9,7 @@ part turning
 import arrays
 import vectors { vec2 }
 import ../geometry/angles { Angle, Angles }
-import ../geometry/edge_tree { EdgeTree, Nearest }
+import ../geometry/edge_tree { EdgeTree, Nearest, outline_ring }
 import ../geometry/figure { Figure, Measure }
 import ../geometry/interior
 import ../geometry/plane { Edge, Point, Rect, are_in_range }

@@ -84,10 +84,19 @@ fn Region.ceiling_from_outside(self, square: Rect) -> F64 {
   radius / min(@sides().x, @sides().y) + @rounding_error
 }
 
-// The polygon's bounds have to hold the box's shorter side, and its diagonal.
+// The outline's bounds have to hold the box's shorter side, and a circle round it the diagonal.
+// That settles a round pond at once, where every angle ties.
 fn Region.ceiling_at_any_angle(self) -> F64 {
-  (room, sides) = (@tree.outline_bounds.size() / 2.0, @sides())
-  min(min(room.x, room.y) / min(sides.x, sides.y), room.length() / sides.length()) + @rounding_error
+  bounds = @tree.outline_bounds
+  var radius = 0.0
+  @tree.each_near(bounds, (ring, edge) => {
+    if ring == outline_ring {
+      radius = max(radius, (edge.start - bounds.center()).length())
+    }
+  })
+
+  (room, sides) = (bounds.size() / 2.0, @sides())
+  min(min(room.x, room.y) / min(sides.x, sides.y), radius / sides.length()) + @rounding_error
 }
 
 // A gap may be shared between the home angle's squares and the others, and a square's lead between

@@ -141,3 +141,8 @@ test "a long label in a lake with many short edges is settled in thousands of sq
   expect spot.ending == :within_tolerance
   expect spot.clearance.is_near(100.0 / F64(1).hypot(2.0 / ratio), 0.11)
 }
+
+test "a round pond needs no squares, and keeps its label level" {
+  spot = label([Polygon { outline: samples.round(360, 100) }], budget: 0)
+  expect reaches(spot, 99.227) and spot.angle == 0.0
+}
