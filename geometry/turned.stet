@@ -75,10 +75,30 @@ pub fn Sweep.distance_to_edge(self, point: Point, edge: Edge) -> F64 {
   facing = line_to_nearest(point, edge)
   (before, after) = (@first.along_sides(facing), @last.along_sides(facing))
   room = Figure.circle.distance_to_edge(point, edge)
-  if (before.y < 0.0) != (after.y < 0.0) { greatest = max(greatest, room / @first.sides.x) }
-  if (before.x < 0.0) != (after.x < 0.0) { greatest = max(greatest, room / @first.sides.y) }
+  if changes_sign(before.y, after.y) { greatest = max(greatest, room / @first.sides.x) }
+  if changes_sign(before.x, after.x) { greatest = max(greatest, room / @first.sides.y) }
   greatest
 }
+
+// Returns a limit on the distance for each end of the span. At any angle between, the distance is
+// at most a weighted mean of the two, with weights that are the same for every point and edge. So
+// two edges that favor opposite ends can be played off against each other.
+pub fn Sweep.limits_at_ends(self, point: Point, edge: Edge) -> (F64, F64) {
+  (before, after) =
+    (@first.along_sides(edge.end - edge.start), @last.along_sides(edge.end - edge.start))
+  is_wide = @first.direction.dot(@last.direction) <= 0.0
+  if is_wide or changes_sign(before.x, after.x) or changes_sign(before.y, after.y) {
+    greatest = @distance_to_edge(point, edge)
+    return (greatest, greatest)
+  }
+
+  // No side is ever parallel to the edge, so the distance would be convex if the direction moved
+  // along the span's chord. Its arc lies farther out, by at most this factor.
+  bulge = 2.0 / (@first.direction + @last.direction).length()
+  (@first.distance_to_edge(point, edge) * bulge, @last.distance_to_edge(point, edge) * bulge)
+}
+
+fn changes_sign(before: F64, after: F64) -> Bool { (before < 0.0) != (after < 0.0) }
 
 // A vector that's parallel to the shortest way from the point to the edge. Subtracting the nearest
 // point would do too, but close to a long edge that leaves only rounding.

@@ -76,3 +76,22 @@ test "a sweep finds the one angle at which a box lies close along a long edge" (
   distance = Sweep.new(box.sides, angles).distance_to_edge(point, edge)
   expect distance.is_near(8.0 * room, rounding_error(box.sides, edge.bounds()) / 2.0)
 }
+
+test "the limits at a sweep's ends bound the distance at each angle between" (seed: u32) {
+  var rng = random.new(seed)
+  for _ in 0..50 {
+    (sides, whole) = (samples.any_sides(edit rng), samples.any_angles(edit rng))
+    angles = if rng.chance(0.5) { whole } else { whole.quarters()[rng.below(4)] }
+    points = List.filled_by(3, _ => samples.grid_point(edit rng))
+    edge = Edge { start: points[0], end: points[0].mix(points[1], [0.0, 0.05, 1.0][rng.below(3)]) }
+    (first, last) = Sweep.new(sides, angles).limits_at_ends(points[2], edge)
+
+    // The weight is how far along the span's chord the angle's direction crosses it.
+    angle = samples.angle_in(angles, edit rng)
+    gone = (angle - angles.least).to_radians().sin()
+    left = (angles.greatest - angle).to_radians().sin()
+    weight = if gone > 0.0 { gone / (gone + left) } else { 0.0 }
+    limit = first + (last - first) * weight + rounding_error(sides, Rect.around(points)) / 2.0
+    expect TurnedBox.new(sides, angle).distance_to_edge(points[2], edge) <= limit
+  }
+}

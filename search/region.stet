@@ -6,7 +6,6 @@
 
 part turning
 
-import arrays
 import vectors { vec2 }
 import ../geometry/angles { Angle, Angles }
 import ../geometry/edge_tree { EdgeTree, Nearest, outline_ring }

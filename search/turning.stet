@@ -32,11 +32,38 @@ fn Region.examine_turned(self, square: Rect, angles: Angles, to_beat: F64) -> Fi
   Finding { ceiling, candidate, cut }
 }
 
+// Each corner of the square, at each end of the span, has a pair of limits: x for the near edge,
+// and y for the opposite one. The distances at any other point and angle are at most some weighted
+// mean of those pairs, and the clearance is at most the smaller distance.
 fn Region.swept_ceiling(self, square: Rect, angles: Angles, near: Edge, opposite: Edge) -> F64 {
   sweep = Sweep.new(@sides(), angles)
-  to_near = arrays.map(square.corners(), corner => sweep.distance_to_edge(corner, near))
-  to_opposite = arrays.map(square.corners(), corner => sweep.distance_to_edge(corner, opposite))
-  @ceiling_between(to_near, to_opposite)
+  var pairs = [vec2(0.0, 0.0); 8]
+  for index, corner in square.corners() {
+    (to_near, to_opposite) =
+      (sweep.limits_at_ends(corner, near), sweep.limits_at_ends(corner, opposite))
+    pairs[index] = vec2(to_near.0, to_opposite.0)
+    pairs[index + 4] = vec2(to_near.1, to_opposite.1)
+  }
+
+  best_compromise(pairs) + @rounding_error
+}
+
+// The most that the smaller of x and y can be, in any weighted mean of the pairs. That's at one of
+// the pairs, or where a line between two of them has x equal to y.
+fn best_compromise(pairs: [Point]) -> F64 {
+  var most = 0.0
+  for first in pairs {
+    most = max(most, min(first.x, first.y))
+    if first.x <= first.y { continue }
+    for second in pairs {
+      (lead, lag) = (first.x - first.y, second.y - second.x)
+      if lag > 0.0 {
+        most = max(most, first.x * (lag / (lead + lag)) + second.x * (lead / (lead + lag)))
+      }
+    }
+  }
+
+  most
 }
 
 // How much farther a corner is pushed than it can move, to allow for a shore that slants.

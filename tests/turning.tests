@@ -1,6 +1,7 @@
 // Tests of the box that may turn, as a user calls it.
 
 import deepest { Point, Polygon, Problem, TurnedSpot, largest_turned_box }
+import random
 import vectors { vec2 }
 import ./exact
 import ./samples { rectangle, ring }
@@ -145,4 +146,13 @@ test "a long label in a lake with many short edges is settled in thousands of sq
 test "a round pond needs no squares, and keeps its label level" {
   spot = label([Polygon { outline: samples.round(360, 100) }], budget: 0)
   expect reaches(spot, 99.227) and spot.angle == 0.0
+}
+
+// Between the angles of two sides that are nearly parallel, all angles nearly tie.
+test "a parcel that's only roughly a rectangle is cheap, even at a fine tolerance" (seed: u32) {
+  var rng = random.new(seed)
+  turn = (360.0 * rng.float()).to_radians()
+  outline = rectangle(0, 0, 30.0 + 100.0 * rng.float(), 8.0 + 30.0 * rng.float())
+    .map(corner => (corner + vec2(rng.float(), rng.float())).rotate(vec2(turn.cos(), turn.sin())))
+  expect label([Polygon { outline }], tolerance: 1e-4, budget: 20_000).ending == :within_tolerance
 }
