@@ -165,15 +165,19 @@ pub fn Region.examine(self, square: Rect, angles: Angles, to_beat: F64) -> Findi
 fn Region.examine_level(self, square: Rect, to_beat: F64) -> Finding {
   center = square.center()
   nearest = @tree.nearest(center, @figure)
-  is_inside = @tree.contains(center)
-  candidate: Candidate? = if is_inside { @candidate(center, 0, nearest.distance) } else { none }
 
   // Clearance can't grow faster than a point moves.
   reach = @figure.length_of((square.high - center).max(center - square.low)) + @rounding_error
+  if reach + nearest.distance <= to_beat {
+    return Finding { ceiling: reach + nearest.distance, candidate: none }
+  }
+
+  is_inside = @tree.contains(center)
+  candidate: Candidate? = if is_inside { @candidate(center, 0, nearest.distance) } else { none }
   ceiling = if is_inside { reach + nearest.distance } else { reach - nearest.distance }
   if ceiling <= to_beat { return Finding { ceiling, candidate } }
 
-  ridge = @ridge_across(square, @figure, nearest.edge)
+  ridge = @ridge_across(square, @figure, nearest)
   Finding {
     ceiling: min(ceiling, ridge.ceiling),
     candidate: @candidate_above(max(to_beat, candidate?.clearance else 0.0), ridge, @figure, 0)
@@ -189,39 +193,34 @@ fn Region.examine_level(self, square: Rect, to_beat: F64) -> Finding {
 // distance from the nearer one.
 data Ridge { opposite: Edge, ceiling: F64, crest: Point, height: F64 }
 
-// `near` is the edge that's nearest to the square's center.
-fn Region.ridge_across(self, square: Rect, figure: any Measure, near: Edge) -> Ridge {
-  corners = square.corners()
+// `nearest` was measured from the square's center.
+fn Region.ridge_across(self, square: Rect, figure: any Measure, nearest: Nearest) -> Ridge {
+  (corners, near) = (square.corners(), nearest.edge)
   to_near = distances(figure, corners, near)
   farthest = to_near.find_max_by(distance => distance) else panic("a square has corners")
   opposite = @tree.nearest(corners[farthest], figure).edge
   to_opposite = distances(figure, corners, opposite)
 
+  // No point's clearance exceeds its distance from either edge, or the mean of the two. All three
+  // are convex, so each is at its largest in a corner. That holds whichever edges are picked.
+  var most_opposite = 0.0, most_mean = 0.0
+  for corner in 0..4 {
+    most_opposite = max(most_opposite, to_opposite[corner])
+    most_mean = max(most_mean, (to_near[corner] + to_opposite[corner]) / 2.0)
+  }
+
   // The near edge is the nearer at the center, and the opposite one is at the farthest corner.
   center = square.center()
-  lead = figure.distance_to_edge(center, opposite) - figure.distance_to_edge(center, near)
+  lead = figure.distance_to_edge(center, opposite) - nearest.distance
   lag = to_near[farthest] - to_opposite[farthest]
   share = if lead >= 0.0 and lag > 0.0 { lead / (lead + lag) } else { 1.0 }
   crest = center + (corners[farthest] - center) * share
   Ridge {
     opposite,
-    ceiling: @ceiling_between(to_near, to_opposite),
+    ceiling: min(min(to_near[farthest], most_opposite), most_mean) + @rounding_error,
     crest,
     height: min(figure.distance_to_edge(crest, near), figure.distance_to_edge(crest, opposite)),
   }
-}
-
-// No point's clearance exceeds its distance from either of two edges, or the mean of the two. All
-// three are convex, so each is at its largest in a corner. That holds whichever edges are picked.
-fn Region.ceiling_between(self, to_near: [F64; 4], to_opposite: [F64; 4]) -> F64 {
-  var most_near = 0.0, most_opposite = 0.0, most_mean = 0.0
-  for corner in 0..4 {
-    most_near = max(most_near, to_near[corner])
-    most_opposite = max(most_opposite, to_opposite[corner])
-    most_mean = max(most_mean, (to_near[corner] + to_opposite[corner]) / 2.0)
-  }
-
-  min(min(most_near, most_opposite), most_mean) + @rounding_error
 }
 
 fn distances(figure: any Measure, corners: [Point; 4], edge: Edge) -> [F64; 4] {

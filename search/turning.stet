@@ -12,7 +12,7 @@ fn Region.examine_turned(self, square: Rect, angles: Angles, to_beat: F64) -> Fi
 
   nearest = @tree.nearest(center, box)
   central: Candidate? = if is_inside { @candidate(center, angle, nearest.distance) } else { none }
-  ridge = @ridge_across(square, box, nearest.edge)
+  ridge = @ridge_across(square, box, nearest)
   candidate =
     @candidate_above(max(to_beat, central?.clearance else 0.0), ridge, box, angle) else central
 
