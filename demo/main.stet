@@ -1,6 +1,7 @@
-// Draws a few awkward shapes as an SVG picture, each with its largest circle and its largest label.
+// Draws a few awkward shapes as an SVG picture, each with its largest circle, its largest level
+// label and its largest turned one.
 
-import deepest { Point, Polygon, Spot }
+import deepest { Point, Polygon, Spot, TurnedSpot }
 import markup
 import math { tau }
 import vectors { vec2 }
@@ -25,6 +26,7 @@ fn samples() -> List<Sample> {
   mainland = ring([(20, 30), (215, 20), (222, 62), (98, 68), (112, 150), (75, 222), (18, 170)])
   lake = ring([(40, 52), (72, 60), (58, 88)])
   island = ring([(140, 105), (205, 95), (222, 170), (170, 215), (150, 165)])
+  runway = ring([(18, 185), (196, 28), (218, 53), (40, 210)])
   [
     Sample { name: "Crescent", shape: [Polygon { outline: crescent }] },
     Sample {
@@ -35,6 +37,7 @@ fn samples() -> List<Sample> {
       name: "Islands",
       shape: [Polygon { outline: mainland, holes: [lake] }, Polygon { outline: island }],
     },
+    Sample { name: "Runway 04/22", shape: [Polygon { outline: runway }] },
   ]
 }
 
@@ -67,13 +70,25 @@ fn draw_label(spot: Spot, name: Str) -> Html {
     """
 }
 
-fn draw_panel(column: Int, row: Int, shape: [Polygon], spot: Spot, figure: Html) -> Html {
+fn draw_turned_label(spot: TurnedSpot, name: Str) -> Html {
+  (x, y) = (spot.anchor.x.to_fixed(2), spot.anchor.y.to_fixed(2))
+  """
+    <path d="{path_of([Polygon { outline: spot.corners }])}" fill="#f2a65a"/>
+    <text transform="translate({x} {y}) rotate({spot.angle.to_fixed(2)})" dy="0.35em"
+      font-size="{(spot.height * 0.75).to_fixed(2)}">{name}</text>
+    """
+}
+
+fn caption_of(width: F64, height: F64, squares: Size) -> Text {
+  "{width.to_fixed(1)} by {height.to_fixed(1)}, after {squares} squares"
+}
+
+fn draw_panel(column: Int, row: Int, shape: [Polygon], caption: Str, figure: Html) -> Html {
   """
     <g transform="translate({column * panel_size} {row * (panel_size + 20)})">
     <path d="{path_of(shape)}" fill="#cfe3d8" fill-rule="evenodd" stroke="#22333b"/>
     {figure}
-    <text x="120" y="244" font-size="12">{spot.width.to_fixed(1)} by {spot.height.to_fixed(1)},
-      after {spot.squares_examined} squares</text>
+    <text x="120" y="244" font-size="12">{caption}</text>
     </g>
     """
 }
@@ -82,17 +97,47 @@ fn main() {
   var panels = List<Html>()
   for column, sample in samples() {
     circle = deepest.largest_circle(sample.shape, tolerance: 0.01, budget: 10_000)
-    panels.push(draw_panel(column, 0, sample.shape, circle, draw_circle(circle)))
+    panels.push(
+      draw_panel(
+        column,
+        0,
+        sample.shape,
+        caption_of(circle.width, circle.height, circle.squares_examined),
+        draw_circle(circle),
+      )
+    )
 
     // A letter is about half as wide as it's tall.
     width = F64(sample.name.size) / 2.0
     label = deepest.largest_box(sample.shape, width, height: 1, tolerance: 0.01, budget: 10_000)
-    panels.push(draw_panel(column, 1, sample.shape, label, draw_label(label, sample.name)))
+    panels.push(
+      draw_panel(
+        column,
+        1,
+        sample.shape,
+        caption_of(label.width, label.height, label.squares_examined),
+        draw_label(label, sample.name),
+      )
+    )
+
+    turned = deepest.largest_turned_box(
+      sample.shape,
+      width,
+      height: 1,
+      least_angle: -90,
+      greatest_angle: 90,
+      tolerance: 0.01,
+      budget: 100_000,
+    )
+    caption = caption_of(turned.width, turned.height, turned.squares_examined)
+    panels.push(
+      draw_panel(column, 2, sample.shape, caption, draw_turned_label(turned, sample.name))
+    )
   }
 
   picture: Html = """
-    <svg xmlns="http://www.w3.org/2000/svg" viewBox="0 0 720 520" font-family="sans-serif"
-      text-anchor="middle"><rect width="720" height="520" fill="white"/>{panels}</svg>
+    <svg xmlns="http://www.w3.org/2000/svg" viewBox="0 0 960 780" font-family="sans-serif"
+      text-anchor="middle"><rect width="960" height="780" fill="white"/>{panels}</svg>
     """
 
   Console.print(picture.text())

@@ -1,9 +1,12 @@
 import system { FakeLog, FakeStdout }
 
-test "the picture has a circle and a label for each shape" {
+test "the picture has a circle, a level label and a turned one for each shape" {
   var stdout = FakeStdout.new()
   code = with Console = edit stdout, Log = FakeLog.new() { main() }
   picture = stdout.out.utf8_lossy()
-  expect code == 0 and picture.starts_with("<svg") and picture.count(`r="3"`) == 3
-  expect samples().all(sample => picture.contains(">{sample.name}</text>"))
+  expect code == 0 and picture.starts_with("<svg") and picture.count(`r="3"`) == 4
+  expect samples().all(sample => picture.count(">{sample.name}</text>") == 2)
+
+  // The runway rises 157 over 178.
+  expect picture.count("rotate(") == 4 and picture.contains("rotate(-41.4")
 }
