@@ -50,11 +50,40 @@ fn report(name: Str, find: fn() -> Spot fails deepest.Problem) {
     return
   }
 
+  print_row(name, start, spot.squares_examined, "{spot.clearance.to_fixed(6)} {spot.ending}")
+}
+
+fn print_row(name: Str, start: MonotonicTime, squares: Int, outcome: Str) {
   time = "{(Clock.monotonic() - start).ms()}".pad_start(6)
-  squares = spot.squares_examined.with_commas().pad_start(10)
   Console.print(
-    "{name.pad_end(34)}{time} ms{squares} squares  {spot.clearance.to_fixed(6)} {spot.ending}"
+    "{name.pad_end(34)}{time} ms{squares.with_commas().pad_start(10)} squares  {outcome}"
   )
+}
+
+// Labels each shape in turn, with an 8:1 box that may lie at any angle.
+fn measure_turned(name: Str, shapes: [List<Polygon>], tolerance: F64) {
+  start = Clock.monotonic()
+  var squares = 0, gap = 0.0
+  for shape in shapes {
+    spot = deepest.largest_turned_box(shape, 8, 1, -90, 90, tolerance, budget)
+    squares += spot.squares_examined
+    gap = max(gap, spot.gap)
+  }
+
+  print_row("{name}, turned", start, squares, "gap {gap.to_fixed(6)}, tolerance {tolerance}")
+}
+
+// Rough rectangles at any angle, from 30 to 130 long and from 8 to 38 wide.
+fn parcels(count: Size) -> List<List<Polygon>> {
+  var rng = random.new(1)
+  List.filled_by(count, _ => {
+    (size, angle) = (vec2(30.0 + 100.0 * rng.float(), 8.0 + 30.0 * rng.float()), tau * rng.float())
+    outline = [vec2(0.0, 0.0), vec2(1.0, 0.0), vec2(1.0, 1.0), vec2(0.0, 1.0)].map(corner => {
+      (corner * size + vec2(rng.float(), rng.float())).rotate(vec2(angle.cos(), angle.sin()))
+    })
+
+    [Polygon { outline }]
+  })
 }
 
 fn measure(name: Str, shape: [Polygon]) {
@@ -80,4 +109,16 @@ fn main() {
   measure("filled coast of 100k edges", [
     Polygon { outline: coast(50_000), holes: [coast(50_000)] },
   ])
+
+  for tolerance in [0.1, 1e-4] { measure_turned("1,000 parcels", parcels(1000), tolerance) }
+  measure_turned("coast of 200 edges", [[Polygon { outline: coast(200) }]], 0.1)
+  measure_turned("coast of 1M edges", [[Polygon { outline: coast(1_000_000) }]], 0.1)
+  measure_turned("disc of 1M edges", [[Polygon { outline: polar(1_000_000, _ => 1000.0) }]], 0.1)
+  measure_turned(
+    "ring of 1,000 edges",
+    [[Polygon { outline: polar(500, _ => 100.0), holes: [polar(500, _ => 80.0)] }]],
+    0.1,
+  )
+  measure_turned("90k holes", [[Polygon { outline: field, holes: scattered(300) }]], 0.1)
+  measure_turned("90k islands", [scattered(300).map(outline => Polygon { outline })], 0.01)
 }
