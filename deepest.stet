@@ -104,6 +104,7 @@ pub fn largest_circle(shape: [Polygon], tolerance: F64, budget: Int) -> Spot fai
   }
 
   claim never fails :bad_proportions
+  claim never fails :bad_angles
 
   find_spot(shape, :circle, level, tolerance, budget).spot
 }
@@ -126,10 +127,8 @@ pub fn largest_box(shape: [Polygon], width: F64, height: F64, tolerance: F64, bu
   spec box = Figure.box(vec2(width, height) / max(width, height))
   claim before search.run(regions, _, _, _) { are_regions_of(regions, shape, box, level) }
   claim if fails problem { is_true_of(problem, shape, box, level, tolerance, budget) }
-  claim (fails :bad_proportions)
-    == not (0.0 < width < F64.infinity()
-      and 0.0 < height < F64.infinity()
-      and min(width, height) / max(width, height) >= 1e-100)
+  claim (fails :bad_proportions) == not are_sound_proportions(width, height)
+  claim never fails :bad_angles
 
   find_spot(shape, :box(sides_of(width, height)), level, tolerance, budget).spot
 }
@@ -146,6 +145,38 @@ pub fn largest_turned_box(
   tolerance: F64,
   budget: Int,
 ) -> TurnedSpot fails Problem {
+  claim if succeeds { keeps_promises(spot_of(result), shape, tolerance, budget) }
+  claim if succeeds { Region.examine.calls.size == result.squares_examined }
+  claim if succeeds { least_angle <= result.angle <= greatest_angle }
+  claim if succeeds {
+    any search.run returned outcome {
+      reports(spot_of(result), outcome) and identical(result.angle, outcome.best.angle)
+    }
+  }
+
+  claim if succeeds {
+    identical(result.width, width / max(width, height) * result.clearance * 2.0)
+      and identical(result.height, height / max(width, height) * result.clearance * 2.0)
+  }
+
+  spec box = Figure.box(vec2(width, height) / max(width, height))
+  claim before search.run(regions, allowed, _, _) {
+    allowed.least == least_angle
+      and allowed.greatest == greatest_angle
+      and are_regions_of(regions, shape, box, allowed)
+  }
+
+  claim if fails problem {
+    if Angles.between(least_angle, greatest_angle) is some(allowed) {
+      is_true_of(problem, shape, box, allowed, tolerance, budget)
+    }
+  }
+
+  claim (fails :bad_proportions) == not are_sound_proportions(width, height)
+  claim (fails :bad_angles)
+    == (are_sound_proportions(width, height)
+      and not (-90.0 <= least_angle <= greatest_angle <= 90.0))
+
   sides = sides_of(width, height)
   range = Angles.between(least_angle, greatest_angle) else fail :bad_angles
   Placing { spot, angle } = find_spot(shape, :box(sides), range, tolerance, budget)
@@ -161,6 +192,25 @@ pub fn largest_turned_box(
     angle,
     corners: TurnedBox.new(sides, angle).corners(spot.anchor, spot.clearance),
   }
+}
+
+spec fn spot_of(spot: TurnedSpot) -> Spot {
+  Spot {
+    anchor: spot.anchor,
+    polygon: spot.polygon,
+    clearance: spot.clearance,
+    width: spot.width,
+    height: spot.height,
+    gap: spot.gap,
+    squares_examined: spot.squares_examined,
+    ending: spot.ending,
+  }
+}
+
+spec fn are_sound_proportions(width: F64, height: F64) -> Bool {
+  0.0 < width < F64.infinity()
+    and 0.0 < height < F64.infinity()
+    and min(width, height) / max(width, height) >= 1e-100
 }
 
 // Scales a box so that its longer side is 1.
@@ -249,8 +299,13 @@ fn find_spot(
   claim never fails :bad_proportions
   claim if succeeds { Region.examine.calls.size == result.spot.squares_examined }
   claim if succeeds {
-    any search.run returned outcome { reports(result.spot, outcome) }
+    any search.run returned outcome {
+      reports(result.spot, outcome) and identical(result.angle, outcome.best.angle)
+    }
   }
+
+  claim if succeeds { range.holds(result.angle) }
+  claim never fails :bad_angles
 
   if tolerance.is_nan() or tolerance < 0.0 { fail :bad_tolerance }
   if budget < 0 { fail :bad_budget }

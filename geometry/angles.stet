@@ -17,6 +17,10 @@ pub fn Angles.only(angle: Angle) -> Angles { Angles { least: angle, greatest: an
 
 pub spec fn Angles.holds(self, angle: F64) -> Bool { @least <= angle <= @greatest }
 
+pub spec fn Angles.includes(self, other: Angles) -> Bool {
+  @holds(other.least) and @holds(other.greatest)
+}
+
 pub fn Angles.is_fixed(self) -> Bool { @least == @greatest }
 
 pub fn Angles.is_level(self) -> Bool { @least == 0.0 and @greatest == 0.0 }
@@ -39,6 +43,7 @@ pub fn Angles.middle(self) -> Angle {
 
 // Neighbors share the very same end, so rounding leaves no crack between them.
 pub fn Angles.quarters(self) -> [Angles; 4] {
+  claim every part in result { @includes(part) }
   claim every angle: F64 {
     @holds(angle) == any part in result { part.holds(angle) }
   }

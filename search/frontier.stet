@@ -11,6 +11,7 @@ pub data Square { region: Size, bounds: Rect, angles: Angles, ceiling: Ceiling, 
 data Entry { square: Square, arrival: Int }
 
 pub type Frontier {
+  pub readonly angles: Angles,
   pub readonly tolerance: F64,
   pub readonly best: Candidate,
   open: Heap<Entry>,
@@ -21,6 +22,7 @@ pub type Frontier {
 }
   claim @tolerance >= 0.0
   claim @discarded_ceiling - @best.clearance <= @tolerance
+  claim every entry in @open.items() { @angles.includes(entry.square.angles) }
   claim is_heap(@open.items(), is_more_promising)
   claim every square in @discarded { square.ceiling <= @discarded_ceiling }
 
@@ -47,10 +49,10 @@ fn is_more_promising(a: Entry, b: Entry) -> Bool {
     or (a.square.ceiling == b.square.ceiling and a.arrival < b.arrival)
 }
 
-pub fn Frontier.new(first: Candidate, tolerance: F64) -> Frontier {
+pub fn Frontier.new(angles: Angles, first: Candidate, tolerance: F64) -> Frontier {
   require tolerance >= 0.0
 
-  Frontier { tolerance, best: first, open: Heap(), discarded_ceiling: first.clearance }
+  Frontier { angles, tolerance, best: first, open: Heap(), discarded_ceiling: first.clearance }
 }
 
 // On a tie, the earlier candidate stays.
@@ -70,6 +72,8 @@ pub fn Frontier.lead_of(self, ceiling: F64) -> F64 { ceiling - @best.clearance }
 
 // Keeps the square for later, or discards it if it can't beat the best by more than the tolerance.
 pub fn Frontier.add(edit self, square: Square) {
+  proved require @angles.includes(square.angles)
+
   claim every place: Place {
     if (old self).covers(place) or square.holds(place) { @covers(place) }
   }
@@ -94,6 +98,7 @@ pub fn Frontier.most_promising(self) -> Square? {
 
 // Replaces the most promising square with its parts.
 pub fn Frontier.split(edit self, parts: [Square]) {
+  proved require every part in parts { @angles.includes(part.angles) }
   proved require @next_square() is some(whole) and every place: Place {
     if whole.holds(place) {
       any part in parts { part.holds(place) }

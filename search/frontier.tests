@@ -9,7 +9,7 @@ fn square(ceiling: F64) -> Square {
 }
 
 test "a square at the tolerance is discarded but still counts, and one just past it is kept" {
-  var frontier = Frontier.new(candidate(1), 0.5)
+  var frontier = Frontier.new(Angles.only(0), candidate(1), 0.5)
   frontier.add(square(1.5))
   expect frontier.most_promising() is none and frontier.gap() == 0.5
   frontier.add(square(1.5 + F64.epsilon()))
@@ -17,7 +17,7 @@ test "a square at the tolerance is discarded but still counts, and one just past
 }
 
 test "the highest ceiling comes first, until a better candidate catches up with it" {
-  var frontier = Frontier.new(candidate(1), 0.5)
+  var frontier = Frontier.new(Angles.only(0), candidate(1), 0.5)
   for ceiling in [3.0, 5.0, 2.0] { frontier.add(square(ceiling)) }
   expect frontier.most_promising() == square(5) and frontier.gap() == 4.0
 
@@ -30,7 +30,7 @@ test "the highest ceiling comes first, until a better candidate catches up with 
 }
 
 test "squares with the same ceiling come out oldest first" {
-  var frontier = Frontier.new(candidate(1), 0)
+  var frontier = Frontier.new(Angles.only(0), candidate(1), 0)
   for region in 0..9 { frontier.add(Square { ..square(2), region }) }
   for region in 0..9 {
     expect frontier.most_promising()?.region == region

@@ -49,14 +49,22 @@ pub spec fn Region.is_from(self, shape: [Polygon], figure: Figure, range: Angles
     and if EdgeTree.new(shape[@polygon]) returns tree { identical(@tree, tree) }
 }
 
-// The candidate's clearance was measured in this region, at its own anchor.
+// The candidate's clearance was measured in this region, at its own anchor and angle.
 pub spec fn Region.vouches_for(self, candidate: Candidate) -> Bool {
   opaque
 
   candidate.polygon == @polygon
-    and if @tree.nearest(candidate.anchor, @figure) returns nearest {
-      candidate.clearance == max(nearest.distance - @rounding_error, 0.0)
+    and if @range.is_level() {
+      candidate.angle == 0.0 and @measures(candidate, @figure)
+    } else {
+      @measures(candidate, TurnedBox.new(@sides(), candidate.angle))
     }
+}
+
+spec fn Region.measures(self, candidate: Candidate, figure: any Measure) -> Bool {
+  if @tree.nearest(candidate.anchor, figure) returns nearest {
+    candidate.clearance == max(nearest.distance - @rounding_error, 0.0)
+  }
 }
 
 // Returns none if the polygon has no inside.
@@ -114,6 +122,7 @@ pub fn Region.resolution(self) -> F64 {
   spec farthest = max(@cover().low.max_abs_component(), @cover().high.max_abs_component())
   claim if @figure.is_sound() and 1e-20 <= farthest <= 1e25 { result >= F64.epsilon() * farthest }
 
+  if not @range.is_level() { return @turned_resolution() }
   magnitude = @cover().low.abs().max(@cover().high.abs())
   prove if farthest <= 1e25 {
     0.0 <= magnitude.x <= farthest
@@ -121,7 +130,6 @@ pub fn Region.resolution(self) -> F64 {
       and (magnitude.x == farthest or magnitude.y == farthest)
   }
 
-  if not @range.is_level() { return @turned_resolution(magnitude) }
   proof outweighs_spacing(farthest, @figure.length_of(magnitude), @rounding_error)
   4.0 * @rounding_error + 2.0 * F64.epsilon() * @figure.length_of(magnitude)
 }
@@ -138,6 +146,7 @@ proof fn outweighs_spacing(coordinate: F64, length: F64, error: Allowance) {
 
 pub fn Region.first_candidate(self) -> Candidate {
   claim @vouches_for(result)
+  claim result.angle == @range.home()
 
   if @range.is_level() {
     return @candidate(@start, 0, @tree.nearest(@start, @figure).distance)
@@ -154,6 +163,9 @@ fn Region.candidate(self, anchor: Point, angle: Angle, distance: F64) -> Candida
 // `to_beat` is the best clearance so far. It only saves work on squares that can't beat it.
 pub fn Region.examine(self, square: Rect, angles: Angles, to_beat: F64) -> Finding {
   claim if result.candidate is some(found) { @vouches_for(found) }
+  claim if result.candidate is some(found) {
+    if @range.is_level() { found.angle == 0.0 } else { angles.holds(found.angle) }
+  }
 
   if @range.is_level() {
     @examine_level(square, to_beat)
@@ -163,6 +175,8 @@ pub fn Region.examine(self, square: Rect, angles: Angles, to_beat: F64) -> Findi
 }
 
 fn Region.examine_level(self, square: Rect, to_beat: F64) -> Finding {
+  claim if result.candidate is some(found) { found.angle == 0.0 and @measures(found, @figure) }
+
   center = square.center()
   nearest = @tree.nearest(center, @figure)
 
@@ -237,6 +251,8 @@ fn Region.candidate_above(
   figure: any Measure,
   angle: Angle,
 ) -> Candidate? {
+  claim if result is some(found) { identical(found.angle, angle) and @measures(found, figure) }
+
   if ridge.height - @rounding_error <= clearance { return none }
   candidate = @candidate(ridge.crest, angle, @tree.nearest(ridge.crest, figure).distance)
   if candidate.clearance > clearance and @tree.contains(ridge.crest) { candidate } else { none }

@@ -18,10 +18,18 @@ pub type Ending =
   // The tolerance is finer than F64s can resolve for this shape, and the gap is down to rounding.
   | out_of_precision
 
-pub data Outcome { best: Candidate, gap: F64, squares_examined: Size, ending: Ending }
+pub data Outcome {
+  best: Candidate,
+  gap: F64,
+  squares_examined: Size,
+  ending: Ending,
+  // What was known of the home angle at the end.
+  home: ProofOnly<Frontier>,
+}
 
 pub fn run(regions: [Region], range: Angles, tolerance: F64, budget: Int) -> Outcome {
   require not regions.is_empty(), tolerance >= 0.0, budget >= 0
+  proved require every region in regions { identical(region.range, range) }
 
   claim result.squares_examined <= budget
   claim Region.examine.calls.size <= budget
@@ -34,8 +42,15 @@ pub fn run(regions: [Region], range: Angles, tolerance: F64, budget: Int) -> Out
   claim any region in regions { region.vouches_for(result.best) }
 
   // It never splits a square whose lead is only rounding, and never blames rounding for more.
-  claim before split(frontier, region, square) {
-    not (frontier.lead_of(square.ceiling) <= region.resolution())
+  claim before advance(frontier, _, _, region, _) {
+    frontier.most_promising() is some(square)
+      and not (frontier.lead_of(square.ceiling) <= region.resolution())
+  }
+
+  claim before split(frontier, region, square, _) {
+    if identical(frontier.angles, range) {
+      not (frontier.lead_of(square.ceiling) <= region.resolution())
+    }
   }
 
   claim if result.ending == :out_of_budget {
@@ -53,16 +68,35 @@ pub fn run(regions: [Region], range: Angles, tolerance: F64, budget: Int) -> Out
       and identical(frontier.best, result.best)
   }
 
+  // The angle is allowed. If it isn't the home angle, the box beats the ceiling of a frontier that
+  // covers every point of every region at the home angle.
+  claim range.holds(result.best.angle)
+  claim result.best.angle == range.home() or beats_home(result.best, result.home, regions, range)
+
   var leader = best_start(regions), squares_examined = 0, ending = Ending.within_tolerance
   var frontier = cover(regions, range, leader, tolerance)
 
   // A turned box may win by less than the tolerance, so the home angle's search has none.
-  var home = Frontier.new(leader, 0)
-  if not range.is_fixed() { home = cover(regions, Angles.only(range.home()), leader, 0) }
+  var home = Frontier.new(Angles.only(range.home()), leader, 0)
+  if not range.is_fixed() { home = cover(regions, home.angles, leader, 0) }
 
   while frontier.most_promising() is some(square) {
     // Splitting and discarding lose no point, so the gap speaks for all of them at the end.
     invariant covers_all(frontier, regions, range)
+    invariant identical(frontier.angles, range)
+      and identical(home.angles, Angles.only(range.home()))
+    invariant if range.is_fixed() {
+      home.next_square() is none
+    } else {
+      covers_all(home, regions, home.angles)
+    }
+
+    invariant range.holds(leader.angle) and range.holds(frontier.best.angle)
+    invariant home.best.angle == range.home()
+    invariant frontier.best.angle == range.home() or frontier.best.clearance > home.ceiling()
+    invariant any region in regions { region.vouches_for(leader) }
+    invariant any region in regions { region.vouches_for(home.best) }
+    invariant any region in regions { region.vouches_for(frontier.best) }
 
     rival = rival_at_home(home, frontier.best, square.ceiling - leader.clearance)
     region = regions[(rival else square).region]
@@ -76,26 +110,82 @@ pub fn run(regions: [Region], range: Angles, tolerance: F64, budget: Int) -> Out
       break
     }
 
-    if rival is some(home_square) {
-      found = split(edit home, region, home_square, home.best)
-      home.offer(found)
-      frontier.offer(found)
-      if found.clearance > leader.clearance { leader = found }
-    } else {
-      leader = split(edit frontier, region, square, leader)
-    }
-
-    if leader.angle == range.home() or leader.clearance > home.ceiling() { frontier.offer(leader) }
+    advance(edit frontier, edit home, edit leader, region, rival is not none)
     squares_examined += 4
   }
 
-  Outcome { best: frontier.best, gap: frontier.gap(), squares_examined, ending }
+  Outcome {
+    best: frontier.best,
+    gap: frontier.gap(),
+    squares_examined,
+    ending,
+    home: proof_only(home),
+  }
+}
+
+pub spec fn beats_home(best: Candidate, home: Frontier, regions: [Region], range: Angles) -> Bool {
+  covers_all(home, regions, Angles.only(range.home())) and best.clearance > home.ceiling()
+}
+
+// Splits the most promising square of one of the frontiers, and updates the leader and the answer.
+fn advance(
+  edit frontier: Frontier,
+  edit home: Frontier,
+  edit leader: Candidate,
+  region: Region,
+  is_home_next: Bool,
+) {
+  proved require home.angles.is_fixed()
+    and home.best.angle == home.angles.least
+    and frontier.angles.includes(home.angles)
+  proved require frontier.angles.holds(leader.angle) and frontier.angles.holds(frontier.best.angle)
+  proved require identical(region.range, frontier.angles)
+  proved require frontier.best.angle == home.angles.least
+    or (frontier.best.clearance > home.ceiling() and not is_home_next)
+
+  claim Region.examine.calls.size == 4
+  claim identical(frontier.angles, old frontier.angles) and identical(home.angles, old home.angles)
+  claim identical(frontier.tolerance, old frontier.tolerance)
+  claim is_home_next or identical(home, old home)
+  claim home.best.angle == home.angles.least
+  claim frontier.angles.holds(leader.angle) and frontier.angles.holds(frontier.best.angle)
+  claim frontier.best.angle == home.angles.least or frontier.best.clearance > home.ceiling()
+  claim identical(home.best, old home.best) or region.vouches_for(home.best)
+  claim identical(leader, old leader) or identical(leader, home.best) or region.vouches_for(leader)
+  claim identical(frontier.best, old frontier.best)
+    or identical(frontier.best, home.best)
+    or identical(frontier.best, leader)
+  claim every place: Place {
+    if (old frontier).covers(place) { frontier.covers(place) }
+  }
+
+  claim every place: Place {
+    if (old home).covers(place) { home.covers(place) }
+  }
+
+  if is_home_next {
+    square = home.next_square() else panic("a rival is an open square")
+    found = split(edit home, region, square, home.best)
+    home.offer(found)
+    frontier.offer(home.best)
+    if home.best.clearance > leader.clearance { leader = home.best }
+  } else {
+    square = frontier.next_square() else panic("the search isn't finished")
+    leader = split(edit frontier, region, square, leader)
+  }
+
+  if leader.angle == home.best.angle or leader.clearance > home.ceiling() { frontier.offer(leader) }
 }
 
 // Returns the home angle's most promising square, if it leads the answer by at least `lead`. So
 // the search with more doubt goes next, and neither can starve the other.
 fn rival_at_home(home: Frontier, answer: Candidate, lead: F64) -> Square? {
+  claim if result is not none {
+    home.next_square() is not none and not (answer.clearance > home.ceiling())
+  }
+
   square = try home.most_promising()
+  if answer.clearance > home.ceiling() { return none }
   if square.ceiling - answer.clearance >= lead { square } else { none }
 }
 
@@ -111,6 +201,7 @@ spec fn covers_all(frontier: Frontier, regions: [Region], angles: Angles) -> Boo
 
 // The best of the regions' first candidates, which are at the home angle. The earliest wins a tie.
 fn best_start(regions: [Region]) -> Candidate {
+  claim any region in regions { result.angle == region.range.home() }
   claim any region in regions { region.vouches_for(result) }
 
   var best = regions[0].first_candidate()
@@ -126,9 +217,9 @@ fn best_start(regions: [Region]) -> Candidate {
 // from the regions' bounds.
 fn cover(regions: [Region], angles: Angles, first: Candidate, tolerance: F64) -> Frontier {
   claim covers_all(result, regions, angles)
-  claim identical(result.best, first)
+  claim identical(result.best, first) and identical(result.angles, angles)
 
-  var frontier = Frontier.new(first, tolerance)
+  var frontier = Frontier.new(angles, first, tolerance)
   for index, region in regions {
     frontier.add(Square {
       region: index,
@@ -147,18 +238,35 @@ fn split(edit frontier: Frontier, region: Region, square: Square, to_beat: Candi
 
   claim Region.examine.calls.size == 4
   claim identical(result, to_beat) or region.vouches_for(result)
+  claim identical(result, to_beat)
+    or if region.range.is_level() {
+      result.angle == 0.0
+    } else {
+      frontier.angles.holds(result.angle)
+    }
+
   claim every place: Place {
     if (old frontier).covers(place) { frontier.covers(place) }
   }
 
-  var best = to_beat, parts = quarters_of(square)
-  for edit part in parts {
+  quarters = quarters_of(square)
+  var best = to_beat, parts = copy quarters
+  for index, part in quarters {
+    invariant every at in 0..4 {
+      parts[at].region == quarters[at].region
+        and identical(parts[at].bounds, quarters[at].bounds)
+        and identical(parts[at].angles, quarters[at].angles)
+    }
+
     finding = region.examine(part.bounds, part.angles, best.clearance)
     if finding.candidate is some(found) and found.clearance > best.clearance { best = found }
 
     // A part can't hold more than the whole, so more work never widens the gap.
-    part.ceiling = min(finding.ceiling, square.ceiling)
-    part.cut = finding.cut
+    parts[index] = Square {
+      ..part,
+      ceiling: min(finding.ceiling, square.ceiling),
+      cut: finding.cut,
+    }
   }
 
   frontier.split(parts)
@@ -166,6 +274,13 @@ fn split(edit frontier: Frontier, region: Region, square: Square, to_beat: Candi
 }
 
 fn quarters_of(square: Square) -> [Square; 4] {
+  claim every part in result { square.angles.includes(part.angles) }
+  claim every place: Place {
+    if square.holds(place) {
+      any part in result { part.holds(place) }
+    }
+  }
+
   match square.cut {
     :bounds => arrays.map(square.bounds.quarters(), bounds => Square { ..square, bounds })
     :angles => arrays.map(square.angles.quarters(), angles => Square { ..square, angles })

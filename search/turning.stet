@@ -4,6 +4,10 @@ part of region
 
 // The box is measured at the middle angle, and the edges that it meets there bound the whole span.
 fn Region.examine_turned(self, square: Rect, angles: Angles, to_beat: F64) -> Finding {
+  claim if result.candidate is some(found) {
+    angles.holds(found.angle) and @measures(found, TurnedBox.new(@sides(), found.angle))
+  }
+
   (center, angle) = (square.center(), angles.middle())
   box = TurnedBox.new(@sides(), angle)
   is_inside = @tree.contains(center)
@@ -128,9 +132,12 @@ fn Region.ceiling_at_any_angle(self) -> F64 {
 
 // A gap may be shared between the home angle's squares and the others, and a square's lead between
 // its bounds and its angles. So this is four times what rounding can hide from one kind of cut.
-fn Region.turned_resolution(self, magnitude: Point) -> F64 {
-  length = magnitude.length() / min(@sides().x, @sides().y)
-  4.0 * (4.0 * @rounding_error + 2.0 * F64.epsilon() * length)
+fn Region.turned_resolution(self) -> F64 {
+  farthest = max(@cover().low.max_abs_component(), @cover().high.max_abs_component())
+  spacing = F64.epsilon() * farthest / min(@sides().x, @sides().y)
+  16.0 * @rounding_error + 11.0 * spacing
 }
 
-fn Region.sides(self) -> Point { @figure.extent(0.5) }
+fn Region.sides(self) -> Point {
+  if @figure is :box(sides) { sides } else { vec2(1.0, 1.0) }
+}
