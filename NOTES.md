@@ -24,5 +24,7 @@ None.
 - A polygon with no inside is passed over, and the gap doesn't speak for it. So is one whose inside is so thin that rounding hides it (narrower than about 2e-15 of its outline's largest coordinate), or one that's smaller than about 1e-153. The shape is refused only if every polygon is passed over.
 - Sizes are rounded down and the gap up, by about 4e-15 of the polygon's size (more for a long box) plus 2e-150. So a strip that's 4 wide gets a radius just under 2, and an anchor in a hairline sliver can have a clearance of 0.
 - A tolerance of 0 is allowed, and searches until the budget or the precision runs out. A polygon's resolution is at most about 2.1e-14 of its size plus 7e-16 of its largest coordinate plus 1e-149, times the ratio of a box's sides. The search ends `:out_of_precision` once the gap is within the resolution of the polygon that has the most promising square.
-- Each split examines four squares, so up to three of the budget go unused. A polygon's first square costs nothing, since its bound comes from the polygon's width and height.
+- Unless a box's range is 0 to 0, turning adds rounding. Sizes are rounded down and bounds up by about 1e-14 of the polygon's size plus 4e-150, and the resolution is at most about 1.7e-13 of its size plus 2.6e-15 of its largest coordinate plus 7e-149. Both are multiplied by the ratio of the box's sides.
+- Bad proportions are blamed before a bad range, and a bad range before anything else.
+- Each split examines four squares, which are quarters of a square or of its span of angles, so up to three of the budget go unused. A polygon's first square costs nothing, since its bound comes from the polygon's width and height.
 - The same call always gives the same answer, and a larger budget never gives a worse one. Among spots that tie, the first one found is kept, which needn't be the most central.

@@ -1,5 +1,5 @@
 # deepest
-Finds the point inside a shape that's farthest from its edges, or the best center for a box of given proportions. Use it to place a label or a marker, since the centroid of a crescent or a ring falls outside it.
+Finds the point inside a shape that's farthest from its edges, or the best center for a box of given proportions, level or turned. Use it to place a label or a marker, since the centroid of a crescent or a ring falls outside it.
 
 Add it to a Stet project with `stet add PATH/TO/THIS/FOLDER local/deepest`.
 
@@ -23,7 +23,7 @@ fn main() {
 }
 ```
 
-A shape is a list of polygons, and the answer is the best spot in any one of them. The search covers each with a square, bounds the clearance that a square could hold, and keeps splitting the most promising. For a box, whose sides are parallel to the axes, the squares are stretched to the box's proportions. Both calls return a `Spot`:
+A shape is a list of polygons, and the answer is the best spot in any one of them. The search covers each with a square, bounds the clearance that a square could hold, and keeps splitting the most promising. For `largest_box`, whose sides are parallel to the axes, the squares are stretched to the box's proportions. These two calls return a `Spot`:
 
 | Field | What it is |
 |-|-|
@@ -37,28 +37,91 @@ A shape is a list of polygons, and the answer is the best spot in any one of the
 
 Even a budget of 0 gets an anchor inside. A call fails with a `Problem` if the shape has no inside, a setting is negative or NaN, a box's side isn't positive and finite, or a coordinate or the box's ratio is beyond 1e100.
 
-demo/main.stet prints an SVG picture of some shapes with their circles and labels. Build it with `stet build demo/main.stet -o tmp/demo`, and run `tmp/demo > tmp/demo.svg`.
+## A label that turns
+`largest_turned_box` finds the best center and angle together. In this parcel, which is 100 by 10, a level label would be 14 wide, and a turned one is 80.
+
+```stet
+import vectors { vec2 }
+import local/deepest { Polygon }
+
+fn main() {
+  parcel = Polygon {
+    outline: [vec2(0.0, 0.0), vec2(80.0, 60.0), vec2(74.0, 68.0), vec2(-6.0, 8.0)],
+  }
+
+  label = deepest.largest_turned_box(
+    [parcel],
+    width: 8,
+    height: 1,
+    least_angle: -90,
+    greatest_angle: 90,
+    tolerance: 0.1,
+    budget: 100_000,
+  )
+  Console.print("{label.width.round()} by {label.height.round()}, at {label.angle.round()} degrees")
+  for corner in label.corners { Console.print("{corner.x.round()}, {corner.y.round()}") }
+  if label.ending != :within_tolerance { Console.print("it could be {label.gap} better") }
+}
+```
+
+Every angle in the range is allowed, ends included, and equal ends fix the angle. The call fails with `:bad_angles` unless -90 ≤ least ≤ greatest ≤ 90. It returns a `TurnedSpot`, which has a `Spot`'s fields and two more. Its `width` and `height` are the box's own sides, and its `gap` speaks for every allowed angle.
+
+| Field | What it is |
+|-|-|
+| `angle` | The direction of the box's width, in degrees. 0 is along the x axis, and 90 along the y axis |
+| `corners` | A ring that you can draw, or pass as a hole to keep the next label clear. It starts at the corner that would have the least x and y at angle 0, and goes along the width first |
+
+A tilted label is harder to read. So the answer is at exactly the *home angle*, the allowed one that's nearest to 0, unless its box is larger than any that fits anywhere in the shape at that angle. That holds however the search ends, so a small budget may leave a label at the home angle.
+
+One budget covers the whole call. Each look at a square, for one angle or a span of them, counts as one, and up to three of the budget go unused. The clearance is rounded down, and the bound behind the gap up, each by about 1e-14 of the polygon's size plus 4e-150, times the ratio of the box's sides. A corner is right to within 1e-15 of the clearance plus the anchor's distance from the origin, so it can lie that far outside.
+
+## Limits
+These hold for all three calls. The gap and the ending stay true in each case.
+
+- **A seam is an edge.** Where an outline runs in to a hole and back along the same line, a figure can't cross that line. Pass a real hole instead.
+- **Polygons don't merge,** even if they touch or overlap.
+- **A hole that overlaps its outline's bounds counts toward rounding in full.** One that reaches 1e18 leaves a small polygon with an anchor inside, but with a clearance of 0 and a wide gap.
+- **One polygon's rounding may end the search** of the others. A sliver that's 1e18 long stops it at once, with a wide gap.
+- **Extreme ratios are accepted,** up to 1e100. But at 1e9 a triangle outlasts two million squares, and from about 1e15 (1e14 if the box may turn) rounding leaves a square with a box of size 0.
+
+## Demo
+demo/main.stet prints an SVG picture of some shapes with their circles, level labels and turned labels. Build it with `stet build demo/main.stet -o tmp/demo`, and run `tmp/demo > tmp/demo.svg`.
 
 ## Speed
-Most shapes need a few hundred squares. In bench/main.stet, a coast of a million edges takes about 0.1 s, 90,000 islands 0.4 s, and a field with 90,000 holes 3.5 s.
+For a circle or a level box, most shapes need a few hundred squares. In bench/main.stet, a coast of a million edges takes about 0.1 s, 90,000 islands 0.4 s, and a field with 90,000 holes 3.5 s.
 
 A long, thin part needs squares in proportion to its length over the best clearance, so a strip or a spike that's millions of times as long as that outlasts a budget of two million. Squares cost more among many long, slanted edges, since the index holds upright rectangles: two million take about 30 s among 400 diagonal rows, and 1 s if the rows are level.
 
-The budget limits squares, and so the search's memory, at about 50 bytes for each. It doesn't cover indexing the edges or finding a first point inside. Those are quick for any polygon whose middle has some inside. But showing that a polygon has none can take quadratic time, or cubic if its edges cross each other everywhere: 0.7 s for a scribble of 400 edges that's also its own hole.
+A turned box needs more. These are bench/main.stet's costs for an 8:1 box from -90 to 90 degrees:
+
+| Shape | Tolerance | Squares | Time |
+|-|-|-|-|
+| A four-sided parcel, 30 to 130 long (the mean of 1,000) | 0.1 | 890 | 1.3 ms |
+| The same | 0.0001 | 2,200 | 3.3 ms |
+| A coast of 200 edges, 2,000 across | 0.1 | 3,200 | 16 ms |
+| A coast of a million edges | 0.1 | 7,900 | 0.2 s |
+| A round ring, 200 across, in which every angle ties | 0.1 | 113,000 | 0.9 s |
+| 90,000 similar islands, as one shape | 0.01 | out of budget at two million | 3 s |
+| A field with 90,000 holes | 0.1 | out of budget at two million | 30 s |
+
+A straight side that's cut into very many edges is slow too, since a box that lies along it is equally near them all. A parcel cut into a million edges takes minutes, so drop such points first.
+
+The budget limits squares, and so the search's memory, at about 70 bytes for each. It doesn't cover indexing the edges or finding a first point inside. Those are quick for any polygon whose middle has some inside. But showing that a polygon has none can take quadratic time, or cubic if its edges cross each other everywhere: 0.7 s for a scribble of 400 edges that's also its own hole.
 
 ## What's proved
 The proofs are about calls that return or fail. That a call always ends, and never panics, is only tested.
 
 - **The budget.** The squares examined never exceed it, and the count that you're told is the true one.
 - **Every polygon is searched** in which a first point inside can be found, however long the list. That depends only on the polygon itself. That the scan finds a point wherever there's room is only tested.
-- **No part of a polygon is lost.** Its first square holds all of its inside. Each point of that stays in some square, open or discarded, and the gap allows for the bounds of all of those. That no point beats its square's bound is only tested.
+- **No part of a polygon is lost.** Its first square holds all of its inside. Each point of that, at each allowed angle, stays in some square, open or discarded, and the gap allows for the bounds of all of those. That no point beats its square's bound is only tested.
+- **The angle** is in your range. If it isn't the home angle, the clearance is above the bounds of a set of squares that hold every point of every searched polygon at the home angle. That those bounds are true is only tested, and so are the corners.
 - **A square is discarded** only when its bound beats the best by no more than the tolerance.
-- **The size that you draw** is the clearance, in your proportions, however the search ended. The clearance was measured at the anchor, with your figure, in the index of that polygon's edges. The index holds each edge under its own ring, and nothing else. It leaves out only holes that lie clear of the outline's bounds. That it finds the nearest edge, and so that the figure fits, is only tested.
-- **The ending.** It's `:within_tolerance` exactly when the gap is within the tolerance. It's `:out_of_budget` only when fewer than four squares are left, and `:out_of_precision` only when the gap is down to the resolution of one of the polygons, which needn't be the anchor's. No square is split whose lead is within its polygon's resolution. That's never finer than the spacing of F64s at the corners of the polygon's first square, if the largest coordinate there is between 1e-20 and 1e25. The rest of that range, and that the resolution is no coarser than rounding needs, are only tested.
+- **The size that you draw** is the clearance, in your proportions, however the search ended. The clearance was measured at the anchor and the angle, with your figure, in the index of that polygon's edges. The index holds each edge under its own ring, and nothing else. It leaves out only holes that lie clear of the outline's bounds. That it finds the nearest edge, and so that the figure fits, is only tested.
+- **The ending.** It's `:within_tolerance` exactly when the gap is within the tolerance. It's `:out_of_budget` only when fewer than four squares are left, and `:out_of_precision` only when the gap is down to the resolution of one of the polygons, which needn't be the anchor's. No square is split once the gap is within its polygon's resolution. That's never finer than the spacing of F64s at the corners of the polygon's first square, if the largest coordinate there is between 1e-20 and 1e25. The rest of that range, and that the resolution is no coarser than rounding needs, are only tested.
 - **Refusals.** Bad settings, proportions and coordinates are always refused, and are only blamed when they're bad. A bad point's place names a bad point. Any other shape is refused only if no first point was found in any of its polygons. That such a shape really has no room inside is only tested.
 
 ## What's checked on every call
 The anchor is strictly inside its polygon and outside the holes. That's checked against your own polygon, and it's proved that no answer skips the check. If the check failed, the call would panic. The inside test itself, and that the index agrees with it, are only tested.
 
 ## What's tested
-The geometry is tested against a model in exact arithmetic (tests/exact.tests), on tangled shapes, on lists of up to 12 polygons, among up to 40 holes, with holes that reach as far as 1e99, and at the ends of F64's range. A refusal for having no inside is judged by a separate, slow search for one (tests/cells.tests). That a larger budget never gives a worse answer, and that a hole clear of its outline's bounds changes nothing, are only tested too. test/large.stet checks known answers for 70,000 polygons, 70,000 holes and a million edges.
+The geometry is tested against a model in exact arithmetic (tests/exact.tests), on tangled shapes, on lists of up to 12 polygons, among up to 40 holes, with holes that reach as far as 1e99, and at the ends of F64's range. For a turned box, the model's sines and cosines are right to 30 places, and rivals come from the level search of a turned copy of the shape. A refusal for having no inside is judged by a separate, slow search for one (tests/cells.tests). That a larger budget never gives a worse answer, and that a hole clear of its outline's bounds changes nothing, are only tested too. test/large.stet checks known answers for 70,000 polygons, 70,000 holes and a million edges.
