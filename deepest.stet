@@ -294,7 +294,10 @@ fn find_spot(
     identical(vec2(result.spot.width, result.spot.height), figure.extent(result.spot.clearance))
   }
 
-  claim before search.run(regions, _, _, _) { are_regions_of(regions, shape, figure, range) }
+  claim before search.run(regions, allowed, _, _) {
+    identical(allowed, range) and are_regions_of(regions, shape, figure, range)
+  }
+
   claim if fails problem { is_true_of(problem, shape, figure, range, tolerance, budget) }
   claim never fails :bad_proportions
   claim if succeeds { Region.examine.calls.size == result.spot.squares_examined }

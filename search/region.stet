@@ -53,18 +53,18 @@ pub spec fn Region.is_from(self, shape: [Polygon], figure: Figure, range: Angles
 pub spec fn Region.vouches_for(self, candidate: Candidate) -> Bool {
   opaque
 
-  candidate.polygon == @polygon
-    and if @range.is_level() {
-      candidate.angle == 0.0 and @measures(candidate, @figure)
-    } else {
-      @measures(candidate, TurnedBox.new(@sides(), candidate.angle))
-    }
+  if @range.is_level() {
+    candidate.angle == 0.0 and @measures(candidate, @figure)
+  } else {
+    @measures(candidate, TurnedBox.new(@sides(), candidate.angle))
+  }
 }
 
 spec fn Region.measures(self, candidate: Candidate, figure: any Measure) -> Bool {
-  if @tree.nearest(candidate.anchor, figure) returns nearest {
-    candidate.clearance == max(nearest.distance - @rounding_error, 0.0)
-  }
+  candidate.polygon == @polygon
+    and if @tree.nearest(candidate.anchor, figure) returns nearest {
+      candidate.clearance == max(nearest.distance - @rounding_error, 0.0)
+    }
 }
 
 // Returns none if the polygon has no inside.

@@ -92,6 +92,7 @@ pub fn run(regions: [Region], range: Angles, tolerance: F64, budget: Int) -> Out
     }
 
     invariant range.holds(leader.angle) and range.holds(frontier.best.angle)
+    invariant identical(frontier.tolerance, tolerance) and ending == :within_tolerance
     invariant home.best.angle == range.home()
     invariant frontier.best.angle == range.home() or frontier.best.clearance > home.ceiling()
     invariant any region in regions { region.vouches_for(leader) }
@@ -218,6 +219,7 @@ fn best_start(regions: [Region]) -> Candidate {
 fn cover(regions: [Region], angles: Angles, first: Candidate, tolerance: F64) -> Frontier {
   claim covers_all(result, regions, angles)
   claim identical(result.best, first) and identical(result.angles, angles)
+  claim identical(result.tolerance, tolerance)
 
   var frontier = Frontier.new(angles, first, tolerance)
   for index, region in regions {
