@@ -104,7 +104,7 @@ A turned box needs more. These are bench/main.stet's costs for an 8:1 box from -
 | 90,000 similar islands, as one shape | 0.01 | out of budget at two million | 3 s |
 | A field with 90,000 holes | 0.1 | out of budget at two million | 30 s |
 
-A straight side that's cut into very many edges is slow too, since a box that lies along it is equally near them all. A parcel cut into a million edges takes minutes, so drop such points first.
+A straight side that's cut into very many edges is slow too, since a box that lies along it is equally near them all. At a tolerance of 0.1, a parcel cut into 400 edges takes 0.06 s, and one cut into 40,000 takes 8 s, so drop such points first.
 
 The budget limits squares, and so the search's memory, at about 70 bytes for each. It doesn't cover indexing the edges or finding a first point inside. Those are quick for any polygon whose middle has some inside. But showing that a polygon has none can take quadratic time, or cubic if its edges cross each other everywhere: 0.7 s for a scribble of 400 edges that's also its own hole.
 
