@@ -1,14 +1,14 @@
 // Runs the package as a user would, on shapes too large for a plain test. Each has a known answer,
 // which depends on a polygon, hole or edge near the end of a long list.
 
-import deepest { Point, Polygon, Spot }
+import deepest { Point, Polygon }
 import math { tau }
 import vectors { vec2 }
 
 // More than 16 bits can count.
 const many = 70_000
 
-type WrongAnswer { shape: Text, spot: Spot }
+type WrongAnswer { shape: Text, spot: Text }
 
 WrongAnswer is Shown {
   fn text(self) -> Text { "wrong answer for the {@shape}: {@spot}" }
@@ -25,14 +25,30 @@ fn check(name: Str, shape: [Polygon], radius: F64, half_side: F64) {
   for (spot, best) in [(circle, radius), (box, half_side)] {
     is_right =
       spot.ending == :within_tolerance and spot.width / 2.0 <= best <= spot.clearance + spot.gap
-    if not is_right { fail WrongAnswer { shape: name, spot } }
+    if not is_right { fail WrongAnswer { shape: name, spot: "{spot}" } }
   }
+}
+
+// `best` is the clearance of the largest 8:1 box at any angle from `least` to 90.
+fn check_turned(name: Str, shape: [Polygon], least: F64, best: F64, angle: F64) {
+  spot = deepest.largest_turned_box(shape, 8, 1, least, 90, 0.1, 100_000)
+  is_right = spot.ending == :within_tolerance
+    and spot.width / 2.0 <= best <= spot.clearance + spot.gap
+    and spot.angle.is_near(angle, 0.5)
+  if not is_right { fail WrongAnswer { shape: name, spot: "{spot}" } }
 }
 
 fn check_islands() {
   var islands = List.filled_by(many, i => Polygon { outline: square(2.0 * F64(i), 0, 1) })
   islands.push(Polygon { outline: [vec2(0.0, 2.0), vec2(12.0, 2.0), vec2(0.0, 8.0)] })
   check("islands", islands, 9.0 - F64(45).sqrt(), 2)
+
+  // This one is 100 by 10, at 36.87 degrees.
+  islands.push(Polygon {
+    outline: [vec2(0.0, 20.0), vec2(80.0, 80.0), vec2(74.0, 88.0), vec2(-6.0, 28.0)],
+  })
+
+  check_turned("islands", islands, -90, 40, 36.87)
 }
 
 // Were two holes taken for one ring, they'd cancel out where they overlap. So each of the small
@@ -46,6 +62,7 @@ fn check_holes() {
   holes.push(square(110, 0, 100))
   outline: List<Point> = [vec2(0.0, 0.0), vec2(120.0, 0.0), vec2(120.0, 100.0), vec2(0.0, 100.0)]
   check("holes", [Polygon { outline, holes }], 5, 5)
+  check_turned("holes", [Polygon { outline, holes }], 0, 40, 90)
 }
 
 // One vertex, near the end of the ring, is pulled in to the center.
@@ -58,12 +75,23 @@ fn check_edges() {
   outline[999_999] = vec2(0.0, 0.0)
   spot = deepest.largest_circle([Polygon { outline }], 1, 100_000)
   if spot.ending != :within_tolerance or not (499.0 <= spot.clearance <= 500.0) {
-    fail WrongAnswer { shape: "edges", spot }
+    fail WrongAnswer { shape: "edges", spot: "{spot}" }
   }
+}
+
+// An ellipse of 200 by 100, at 36.87 degrees.
+fn check_lake() {
+  outline = List.filled_by(1_000_000, i => {
+    angle = tau * F64(i) / 1e6
+    vec2(100.0 * angle.cos(), 50.0 * angle.sin()).rotate(vec2(0.8, 0.6))
+  })
+
+  check_turned("lake", [Polygon { outline }], -90, 100.0 / F64(1).hypot(0.25), 36.87)
 }
 
 fn main() {
   check_islands()
   check_holes()
   check_edges()
+  check_lake()
 }
