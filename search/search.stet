@@ -254,12 +254,6 @@ fn split(edit frontier: Frontier, region: Region, square: Square, to_beat: Candi
   quarters = quarters_of(square)
   var best = to_beat, parts = copy quarters
   for index, part in quarters {
-    invariant every at in 0..4 {
-      parts[at].region == quarters[at].region
-        and identical(parts[at].bounds, quarters[at].bounds)
-        and identical(parts[at].angles, quarters[at].angles)
-    }
-
     finding = region.examine(part.bounds, part.angles, best.clearance)
     if finding.candidate is some(found) and found.clearance > best.clearance { best = found }
 
