@@ -4,7 +4,6 @@
 // largest box so far at any angle. If it's turned, it only becomes the answer once it beats every
 // ceiling at the home angle.
 
-import arrays
 import ../geometry/angles { Angles }
 import ./frontier { Frontier, Place, Square }
 import ./region { Candidate, Region }
@@ -124,7 +123,7 @@ pub fn run(regions: [Region], range: Angles, tolerance: F64, budget: Int) -> Out
   }
 }
 
-pub spec fn beats_home(best: Candidate, home: Frontier, regions: [Region], range: Angles) -> Bool {
+spec fn beats_home(best: Candidate, home: Frontier, regions: [Region], range: Angles) -> Bool {
   covers_all(home, regions, Angles.only(range.home())) and best.clearance > home.ceiling()
 }
 
@@ -278,7 +277,23 @@ fn quarters_of(square: Square) -> [Square; 4] {
   }
 
   match square.cut {
-    :bounds => arrays.map(square.bounds.quarters(), bounds => Square { ..square, bounds })
-    :angles => arrays.map(square.angles.quarters(), angles => Square { ..square, angles })
+    :bounds => {
+      [a, b, c, d] = square.bounds.quarters()
+      [
+        Square { ..square, bounds: a },
+        Square { ..square, bounds: b },
+        Square { ..square, bounds: c },
+        Square { ..square, bounds: d },
+      ]
+    }
+    :angles => {
+      [a, b, c, d] = square.angles.quarters()
+      [
+        Square { ..square, angles: a },
+        Square { ..square, angles: b },
+        Square { ..square, angles: c },
+        Square { ..square, angles: d },
+      ]
+    }
   }
 }
