@@ -1,7 +1,8 @@
 # Notes
 
 ## Open questions about the spec
-None.
+- **May the middle break rule 4, 7 or 8?** Its ticket moves the anchor whenever that costs no more than the tolerance, and names none of those rules. So they win, and the anchor stays in two more cases. One is when the move would widen the gap past the tolerance, though budget is left and the gap is more than rounding, since no ending would then be true. The other is when a turned label would no longer be known to beat every label at the home angle. To move in the first case too, there would have to be a fourth ending, or a finished gap of up to twice the tolerance.
+- **May a larger budget lose more than the tolerance, with the middle preferred?** The ticket accepts the tolerance at most, but also tries only the polygon and the angle that won. A short search may get a roomy middle, and a slightly longer one another polygon or angle that's far worse. The program tries just what the ticket says. So the limit holds if the larger budget's answer is `:within_tolerance`, or has the same polygon and angle, and may not otherwise.
 
 ## Rules that must always hold
 1. My anchor is strictly inside a polygon and outside all of its holes, however small the budget.
@@ -12,6 +13,8 @@ None.
 6. A shape that has room inside gets an answer, and bad input gets a refusal that says why.
 7. A search blames precision only when its gap is down to rounding, and then it stops spending my budget.
 8. My label leaves the home angle, which is the allowed angle nearest to 0, only if that makes it larger than it could be anywhere at the home angle. That holds however the search ends.
+9. Unless I ask for the middle, every answer is exactly what the search found.
+10. Asking for the middle costs me no more clearance than the tolerance, and never changes the polygon, the angle or the count of squares.
 
 ## Other rules
 - A box turns only in `largest_turned_box`. Its range of angles is refused unless -90 ≤ least ≤ greatest ≤ 90.
@@ -27,4 +30,7 @@ None.
 - Unless a box's range is 0 to 0, turning adds rounding. Sizes are rounded down and bounds up by about 1e-14 of the polygon's size plus 4e-150, and the resolution is at most about 1.7e-13 of its size plus 2.6e-15 of its largest coordinate plus 7e-149. Both are multiplied by the ratio of the box's sides.
 - Bad proportions are blamed before a bad range, and a bad range before anything else.
 - Each split examines four squares, which are quarters of a square or of its span of angles, so up to three of the budget go unused. A polygon's first square costs nothing, since its bound comes from the polygon's width and height.
-- The same call always gives the same answer, and a larger budget never gives a worse one. Among spots that tie, the first one found is kept, which needn't be the most central.
+- The same call always gives the same answer. Unless the middle is preferred, a larger budget never gives a worse one, and among spots that tie, the first one found is kept.
+- With `prefer_middle`, the same figure is tried at the same angle at the middle of the polygon that won, however the search ended and at no cost to the budget. The anchor moves there if the clearance is at least the found one less the tolerance, and rules 1, 4, 7 and 8 allow it. Otherwise the answer is as with the option off.
+- A polygon's middle is its outline's center of area, by signed areas. Holes don't shift it. There's none if the signed area is no more than moving each coordinate by 2.2e-16 of itself could account for.
+- After a move, the gap is measured from the middle's clearance, and the ending is the first that's true of that gap: `:within_tolerance`, `:out_of_precision` or `:out_of_budget`. So it may differ from the search's.
