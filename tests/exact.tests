@@ -123,6 +123,27 @@ pub fn fits(polygon: Polygon, figure: Figure, size: F64, center: Point) -> Bool 
   }
 }
 
+// A ring's center of area, rounded once. It's the mean of the centers of a fan of triangles, each
+// weighted by its signed area. Returns none if those add up to 0.
+pub fn centroid(ring: [Point]) -> Point? {
+  var weights = exactly(0), x = exactly(0), y = exactly(0)
+  for (a, b) in sides(ring) {
+    weight = between(ring[0], a).cross(between(ring[0], b))
+    for corner in [ring[0], a, b] {
+      weights = weights.plus(weight)
+      x = x.plus(weight.times(exactly(corner.x)))
+      y = y.plus(weight.times(exactly(corner.y)))
+    }
+  }
+
+  Point { x: try x.ratio_to(weights), y: try y.ratio_to(weights) }
+}
+
+fn Number.ratio_to(self, other: Number) -> F64? {
+  exponent = min(@exponent, other.exponent)
+  @digits.shl(@exponent - exponent).divide_to_float(other.digits.shl(other.exponent - exponent))
+}
+
 // The cosine and sine of an angle. They're the model's only inexact numbers, and are right to about
 // 1e-30, which is far finer than an F64 can tell.
 pub type Turn { direction: Vector }
