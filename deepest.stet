@@ -5,10 +5,12 @@ pub module
 
 import vectors { vec2 }
 import ./geometry/angles { Angles, level }
+import ./geometry/centroid
 import ./geometry/figure { Figure }
 import ./geometry/plane { are_in_range, is_in_range, max_magnitude }
 import ./geometry/polygon as polygons
 import ./geometry/turned { TurnedBox }
+import ./search/middle
 import ./search/region { Region }
 import ./search/search
 
@@ -86,8 +88,14 @@ Problem is Shown {
 
 // Finds the largest circle that fits in any one of the shape's polygons, to within `tolerance` of
 // its radius. It examines at most `budget` squares, and returns the best spot so far if that's too
-// few.
-pub fn largest_circle(shape: [Polygon], tolerance: F64, budget: Int) -> Spot fails Problem {
+// few. With `prefer_middle`, the anchor then moves to its outline's center of area, if that costs
+// no more clearance than the tolerance and the rest of the answer can still be true there.
+pub fn largest_circle(
+  shape: [Polygon],
+  tolerance: F64,
+  budget: Int,
+  prefer_middle: Bool = false,
+) -> Spot fails Problem {
   claim if succeeds { keeps_promises(result, shape, tolerance, budget) }
   claim if succeeds { Region.examine.calls.size == result.squares_examined }
   claim if succeeds {
@@ -106,13 +114,19 @@ pub fn largest_circle(shape: [Polygon], tolerance: F64, budget: Int) -> Spot fai
   claim never fails :bad_proportions
   claim never fails :bad_angles
 
-  find_spot(shape, :circle, level, tolerance, budget).spot
+  find_spot(shape, :circle, level, tolerance, budget, prefer_middle).spot
 }
 
 // Does the same for a box whose sides are parallel to the axes, and in the ratio `width` to
 // `height`.
-pub fn largest_box(shape: [Polygon], width: F64, height: F64, tolerance: F64, budget: Int) -> Spot
-    fails Problem {
+pub fn largest_box(
+  shape: [Polygon],
+  width: F64,
+  height: F64,
+  tolerance: F64,
+  budget: Int,
+  prefer_middle: Bool = false,
+) -> Spot fails Problem {
   claim if succeeds { keeps_promises(result, shape, tolerance, budget) }
   claim if succeeds { Region.examine.calls.size == result.squares_examined }
   claim if succeeds {
@@ -130,7 +144,7 @@ pub fn largest_box(shape: [Polygon], width: F64, height: F64, tolerance: F64, bu
   claim (fails :bad_proportions) == not are_sound_proportions(width, height)
   claim never fails :bad_angles
 
-  find_spot(shape, :box(sides_of(width, height)), level, tolerance, budget).spot
+  find_spot(shape, :box(sides_of(width, height)), level, tolerance, budget, prefer_middle).spot
 }
 
 // Does the same for a box that may lie at any angle from `least_angle` to `greatest_angle`, in
@@ -144,6 +158,7 @@ pub fn largest_turned_box(
   greatest_angle: F64,
   tolerance: F64,
   budget: Int,
+  prefer_middle: Bool = false,
 ) -> TurnedSpot fails Problem {
   claim if succeeds { keeps_promises(spot_of(result), shape, tolerance, budget) }
   claim if succeeds { Region.examine.calls.size == result.squares_examined }
@@ -179,7 +194,7 @@ pub fn largest_turned_box(
 
   sides = sides_of(width, height)
   range = Angles.between(least_angle, greatest_angle) else fail :bad_angles
-  Placing { spot, angle } = find_spot(shape, :box(sides), range, tolerance, budget)
+  Placing { spot, angle } = find_spot(shape, :box(sides), range, tolerance, budget, prefer_middle)
   TurnedSpot {
     anchor: spot.anchor,
     polygon: spot.polygon,
@@ -286,6 +301,7 @@ fn find_spot(
   range: Angles,
   tolerance: F64,
   budget: Int,
+  prefer_middle: Bool,
 ) -> Placing fails Problem {
   proved require figure.is_sound()
 
@@ -326,7 +342,14 @@ fn find_spot(
   }
 
   if regions.is_empty() { fail :no_interior }
-  outcome = search.run(regions, range, tolerance, budget)
+  var outcome = search.run(regions, range, tolerance, budget)
+  winner = outcome.best.polygon
+  if prefer_middle and centroid.of(shape[winner].outline) is some(center) {
+    region = regions.first_where(listed => listed.polygon == winner)
+      else panic("the best spot is in one of the regions")
+    outcome = middle.prefer(outcome, region, center, tolerance, budget)
+  }
+
   best = outcome.best
 
   // The search asked its index, and this asks the caller's own polygon.

@@ -29,7 +29,7 @@ pub type Cut = bounds | angles
 pub data Finding { ceiling: F64, candidate: Candidate?, cut: Cut = :bounds }
 
 pub type Region {
-  polygon: Size,
+  pub readonly polygon: Size,
   figure: Figure,
   // The angles that the figure may lie at.
   pub readonly range: Angles,
@@ -148,12 +148,31 @@ pub fn Region.first_candidate(self) -> Candidate {
   claim @vouches_for(result)
   claim result.angle == @range.home()
 
-  if @range.is_level() {
-    return @candidate(@start, 0, @tree.nearest(@start, @figure).distance)
+  @measure(@start, @range.home())
+}
+
+// Measures one point, at one angle. Returns none unless it's strictly inside the polygon.
+pub fn Region.candidate_at(self, anchor: Point, angle: Angle) -> Candidate? {
+  proved require @range.holds(angle)
+
+  claim if result is some(found) {
+    @vouches_for(found) and identical(found.anchor, anchor) and identical(found.angle, angle)
   }
 
-  home = @range.home()
-  @candidate(@start, home, @tree.nearest(@start, TurnedBox.new(@sides(), home)).distance)
+  if @tree.contains(anchor) { @measure(anchor, angle) } else { none }
+}
+
+fn Region.measure(self, anchor: Point, angle: Angle) -> Candidate {
+  proved require @range.holds(angle)
+
+  claim @vouches_for(result)
+  claim identical(result.anchor, anchor) and identical(result.angle, angle)
+
+  if @range.is_level() {
+    return @candidate(anchor, angle, @tree.nearest(anchor, @figure).distance)
+  }
+
+  @candidate(anchor, angle, @tree.nearest(anchor, TurnedBox.new(@sides(), angle)).distance)
 }
 
 fn Region.candidate(self, anchor: Point, angle: Angle, distance: F64) -> Candidate {

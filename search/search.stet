@@ -22,8 +22,12 @@ pub data Outcome {
   gap: F64,
   squares_examined: Size,
   ending: Ending,
+  // No spot has more clearance than this. The gap is its lead over the best.
+  ceiling: F64,
+  // The resolution that stopped the search, or 0 if none did.
+  resolution: F64,
   // What was known of the home angle at the end.
-  home: ProofOnly<Frontier>,
+  home: Frontier,
 }
 
 pub fn run(regions: [Region], range: Angles, tolerance: F64, budget: Int) -> Outcome {
@@ -73,7 +77,7 @@ pub fn run(regions: [Region], range: Angles, tolerance: F64, budget: Int) -> Out
   claim result.best.angle == range.home() or beats_home(result.best, result.home, regions, range)
 
   var leader = best_start(regions), squares_examined = 0, ending = Ending.within_tolerance
-  var frontier = cover(regions, range, leader, tolerance)
+  var frontier = cover(regions, range, leader, tolerance), resolution = 0.0
 
   // A turned box may win by less than the tolerance, so the home angle's search has none.
   var home = Frontier.new(Angles.only(range.home()), leader, 0)
@@ -102,6 +106,7 @@ pub fn run(regions: [Region], range: Angles, tolerance: F64, budget: Int) -> Out
     region = regions[(rival else square).region]
     if frontier.lead_of(square.ceiling) <= region.resolution() {
       ending = :out_of_precision
+      resolution = region.resolution()
       break
     }
 
@@ -119,7 +124,9 @@ pub fn run(regions: [Region], range: Angles, tolerance: F64, budget: Int) -> Out
     gap: frontier.gap(),
     squares_examined,
     ending,
-    home: proof_only(home),
+    ceiling: frontier.ceiling(),
+    resolution,
+    home,
   }
 }
 

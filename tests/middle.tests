@@ -1,0 +1,130 @@
+// Tests of preferring the middle, as a user calls it.
+
+import deepest { Point, Polygon, Spot, largest_box, largest_circle, largest_turned_box }
+import vectors { vec2 }
+import ./samples { rectangle, ring }
+
+// It's 100 by 10, at 36.87 degrees, and its middle is (37, 34).
+fn parcel() -> Polygon {
+  Polygon { outline: ring([(0, 0), (80, 60), (74, 68), (-6, 8)]) }
+}
+
+fn triangle() -> Polygon { Polygon { outline: ring([(0, 0), (36, 0), (0, 27)]) } }
+
+fn centered(shape: [Polygon], tolerance: F64 = 0.1, budget: Int = 1_000_000) -> Spot {
+  largest_circle(shape, tolerance, budget, prefer_middle: true)
+}
+
+fn stays(shape: [Polygon], tolerance: F64 = 0.1, budget: Int = 1_000_000) -> Bool {
+  centered(shape, tolerance, budget) == largest_circle(shape, tolerance, budget)
+}
+
+fn is_at(point: Point, x: F64, y: F64) -> Bool { (point - vec2(x, y)).length() <= 1e-6 }
+
+test "a parcel's circle goes to its middle, however the outline is written" {
+  reworded = ring([(0, 0), (-6, 8), (74, 68), (80, 60), (8, 6), (4, 3), (0, 0)])
+  spot = centered([Polygon { outline: each(parcel().outline, reworded) }])
+  expect is_at(spot.anchor, 37, 34) and spot.clearance.is_near(5, 1e-6)
+  expect spot.ending == :within_tolerance
+}
+
+test "the middle is found far from the origin" {
+  outline = parcel().outline.map(point => point + vec2(500000.1, 5400000.1))
+  spot = centered([Polygon { outline }])
+  expect is_at(spot.anchor, 500037.1, 5400034.1) and spot.clearance.is_near(5, 1e-6)
+}
+
+test "unless the middle is asked for, the first spot that's found is kept" {
+  expect is_at(largest_circle([parcel()], 0.1, 1_000_000).anchor, 34.464286, 32.098214)
+  expect is_at(largest_box([parcel()], 8, 1, 0.1, 1_000_000).anchor, 19.928571, 21.196429)
+  turned = largest_turned_box([parcel()], 3, 1, -90, 90, 0.1, 1_000_000)
+  expect is_at(turned.anchor, 29.857143, 28.642857)
+}
+
+test "a level box goes to the middle" {
+  spot = largest_box([parcel()], 8, 1, 0.1, 1_000_000, prefer_middle: true)
+  expect is_at(spot.anchor, 37, 34) and spot.clearance.is_near(50.0 / 7.0, 1e-6)
+}
+
+test "a turned box goes to the middle with its corners, at the angle that was found" {
+  spot = largest_turned_box([parcel()], 3, 1, -90, 90, 0.1, 1_000_000, prefer_middle: true)
+  expect is_at(spot.anchor, 37, 34) and 14.9 <= spot.clearance <= 15.0
+  expect spot.angle == largest_turned_box([parcel()], 3, 1, -90, 90, 0.1, 1_000_000).angle
+  [a, b, c, d] = spot.corners else panic("a box has four corners")
+  expect is_at((a + b + c + d) / 4.0, 37, 34)
+}
+
+// A polygon with no inside is passed over, but still counts as a position in the shape.
+test "the middle is that of the polygon that won, and a hole doesn't shift it" {
+  square = Polygon { outline: rectangle(100, 0, 106, 6) }
+  first = each(square, Polygon { outline: [] })
+  spot = centered([first, Polygon { ..parcel(), holes: [rectangle(0, 4, 3, 7)] }])
+  expect is_at(spot.anchor, 37, 34) and spot.polygon == 1 and spot.clearance.is_near(5, 1e-6)
+}
+
+test "a hole limits the clearance at the middle, and the tolerance decides whether that will do" {
+  shape = [Polygon { ..parcel(), holes: [ring([(34.06, 37.92)])] }]
+  spot = centered(shape, 0.5)
+  expect is_at(spot.anchor, 37, 34) and spot.clearance.is_near(4.9, 1e-6)
+  expect spot.width.is_near(9.8, 1e-6) and spot.height.is_near(9.8, 1e-6)
+  expect spot.gap.is_near(largest_circle(shape, 0.5, 1_000_000).gap + 0.1, 1e-6)
+  expect stays(shape, 0.01)
+}
+
+test "a triangle's middle is too cramped, unless the budget finds nothing better" {
+  expect stays([triangle()])
+  spot = centered([triangle()], budget: 0)
+  expect is_at(spot.anchor, 12, 9) and spot.clearance.is_near(7.2, 1e-6)
+  expect spot.squares_examined == 0 and spot.ending == :out_of_budget
+}
+
+test "a bow tie has no middle, and a line is still refused" {
+  expect stays([Polygon { outline: ring([(0, 0), (10, 10), (10, 0), (0, 10)]) }])
+  expect centered([Polygon { outline: ring([(0, 0), (1, 1), (2, 2)]) }]) fails :no_interior
+}
+
+test "a middle that isn't strictly inside is never taken, whatever the tolerance" {
+  polygon = each(
+    Polygon { outline: rectangle(0, 0, 10, 10), holes: [rectangle(1, 1, 9, 9)] },
+    Polygon { outline: ring([(0, 0), (20, 0), (20, 2), (2, 2), (2, 20), (0, 20)]) },
+    Polygon { ..parcel(), holes: [ring([(37, 34)])] },
+  )
+  expect stays([polygon], each(0.1, 100.0, F64.infinity()))
+}
+
+test "a middle that brings the gap within the tolerance finishes the search" {
+  expect largest_circle([triangle()], 7, 0).ending == :out_of_budget
+  spot = centered([triangle()], 7, 0)
+  expect spot.gap.is_near(6.3, 1e-6) and spot.ending == :within_tolerance
+}
+
+test "the middle is tried when another polygon's rounding has ended the search" {
+  sliver = Polygon { outline: rectangle(0, -2, 1e18, -1) }
+  spot = centered([sliver, triangle()])
+  expect is_at(spot.anchor, 12, 9) and spot.ending == :out_of_precision
+}
+
+// The search finishes with a gap of 0.36, and the middle would add 0.3 to that.
+test "a move never leaves a finished search with a gap beyond the tolerance" {
+  shape = [Polygon { ..parcel(), holes: [ring([(34.18, 37.76)])] }]
+  expect stays(shape, 0.5)
+
+  spent = largest_circle(shape, 0.5, 1_000_000).squares_examined
+  expect stays(shape, 0.5, spent + 4)
+  spot = centered(shape, 0.5, spent + 3)
+  expect is_at(spot.anchor, 37, 34) and spot.gap > 0.5 and spot.ending == :out_of_budget
+}
+
+// The parcel's middle holds a turned box of 12, and the strip a level one of 12.75. No budget is
+// left over, so the wider gap isn't what holds the label back.
+test "a turned label doesn't move to where a level one would beat it" {
+  pinned = Polygon { ..parcel(), holes: [ring([(34.6, 37.2)])] }
+  shape = [pinned, Polygon { outline: rectangle(100, 0, 200, 8.5) }]
+  found = largest_turned_box(shape, 3, 1, -90, 90, 2, 1_000_000)
+  expect found.angle != 0.0 and 12.75 < found.clearance < 13.9
+  spent = found.squares_examined
+  expect largest_turned_box(shape, 3, 1, -90, 90, 2, spent, prefer_middle: true) == found
+
+  fixed = largest_turned_box(shape[..1], 3, 1, found.angle, found.angle, 9, 0, prefer_middle: true)
+  expect is_at(fixed.anchor, 37, 34) and fixed.clearance.is_near(12, 0.01)
+}
