@@ -128,3 +128,17 @@ test "a turned label doesn't move to where a level one would beat it" {
   fixed = largest_turned_box(shape[..1], 3, 1, found.angle, found.angle, 9, 0, prefer_middle: true)
   expect is_at(fixed.anchor, 37, 34) and fixed.clearance.is_near(12, 0.01)
 }
+
+// This is NOTES.md's second open question. Only the winner's middle may be tried, and four squares
+// are enough to change the winner.
+test "a larger budget that changes the polygon can lose more than the tolerance" {
+  shape = [
+    Polygon { outline: ring([(30, 15), (20, 40), (20, 10)]) },
+    Polygon { outline: ring([(10, 0), (20, 0), (0, 20)]) },
+  ]
+
+  (short, longer) = (centered(shape, budget: 0), centered(shape, budget: 4))
+  expect short.polygon == 0 and short.clearance.is_near(3.333, 1e-3)
+  expect longer.polygon == 1 and longer.clearance.is_near(2.929, 1e-3)
+  expect centered(shape).clearance >= short.clearance - 0.1
+}

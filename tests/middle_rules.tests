@@ -1,0 +1,174 @@
+// Checks the rules for preferring the middle on generated shapes, with exact arithmetic.
+
+import deepest { Point, Polygon, Spot }
+import random
+import vectors { vec2 }
+import ../geometry/angles { Angles }
+import ../geometry/figure { Figure }
+import ./exact { Turn }
+import ./samples { rectangle }
+
+// Only a box has a range.
+data Call { shape: List<Polygon>, figure: Figure, range: Angles?, tolerance: F64 }
+
+data Answer { spot: Spot, angle: F64 = 0.0 }
+
+fn any_call(take shape: List<Polygon>, tolerance: F64, edit rng: random.Rng) -> Call {
+  figure: Figure = if rng.chance(0.3) { :circle } else { :box(samples.any_sides(edit rng)) }
+  is_turned = figure != :circle and rng.chance(0.6)
+  range: Angles? = if is_turned { samples.any_angles(edit rng) } else { none }
+  Call { shape, figure, range, tolerance }
+}
+
+fn Call.run(self, budget: Int, prefer_middle: Bool) -> Answer {
+  :box(sides) = @figure
+    else return Answer { spot: deepest.largest_circle(@shape, @tolerance, budget, prefer_middle) }
+
+  range = @range else {
+    spot = deepest.largest_box(@shape, sides.x, sides.y, @tolerance, budget, prefer_middle)
+    return Answer { spot }
+  }
+
+  turned = deepest.largest_turned_box(
+    @shape, sides.x, sides.y, range.least, range.greatest, @tolerance, budget, prefer_middle,
+  )
+  spot = Spot {
+    anchor: turned.anchor,
+    polygon: turned.polygon,
+    clearance: turned.clearance,
+    width: turned.width,
+    height: turned.height,
+    gap: turned.gap,
+    squares_examined: turned.squares_examined,
+    ending: turned.ending,
+  }
+
+  Answer { spot, angle: turned.angle }
+}
+
+fn Call.home(self) -> F64 {
+  if @range is some(range) { F64(0).clamp(range.least, range.greatest) } else { 0.0 }
+}
+
+// Whether the figure fits around a point, in the answer's polygon and at its angle.
+fn Call.fits(self, answer: Answer, center: Point, size: F64) -> Bool {
+  polygon = @shape[answer.spot.polygon]
+  :box(sides) = @figure else return exact.circle_fits(polygon, center, size)
+  Turn.by(answer.angle).fits(polygon, center, sides * size * 2.0)
+}
+
+// The rules that hold whether or not the anchor moved. Returns the answers without the option and
+// with it, or none if the shape is refused.
+fn Call.check(self, budget: Int) -> (Answer, Answer)? {
+  off = @run(budget, false) catch :no_interior {
+    expect @run(budget, true) fails :no_interior
+    return none
+  }
+
+  on = @run(budget, true)
+  (found, spot) = (off.spot, on.spot)
+  expect spot.polygon == found.polygon and on.angle == off.angle
+  expect spot.squares_examined == found.squares_examined
+  expect spot.clearance >= found.clearance - @tolerance
+  expect @fits(on, spot.anchor, spot.clearance)
+  expect max(spot.width, spot.height) == 2.0 * spot.clearance
+
+  ceiling = found.clearance + found.gap
+  expect spot.gap >= 0.0 and (spot.clearance + spot.gap).is_near(ceiling, 1e-15 * ceiling)
+  expect (spot.gap <= @tolerance) == (spot.ending == :within_tolerance)
+  expect spot.ending != :out_of_budget or budget - spot.squares_examined < 4
+
+  if on.angle != @home() {
+    at_home = Call { ..self, range: Angles.only(@home()), tolerance: 0 }.run(400, false)
+    expect spot.clearance > at_home.spot.clearance
+  }
+
+  // NOTES.md says why a larger budget may lose more than this otherwise.
+  longer = @run(budget + 200, true)
+  is_alike = longer.spot.polygon == spot.polygon and longer.angle == on.angle
+  if is_alike or longer.spot.ending == :within_tolerance {
+    expect longer.spot.clearance >= spot.clearance - @tolerance
+  }
+
+  if on != off {
+    middle = exact.centroid(@shape[spot.polygon].outline) else panic("it moved to no middle")
+    expect (spot.anchor - middle).max_abs_component() <= 1e-15 * middle.max_abs_component()
+  }
+
+  (off, on)
+}
+
+// It's more than rounding can hide in a shape that's near the origin and of an ordinary size.
+const margin = 1e-8
+
+// For such a shape, the model also says when the anchor has to move, and how much room it then has.
+fn Call.check_choice(self, budget: Int) {
+  (off, on) = @check(budget) else return
+  found = off.spot
+  expect on.spot.ending != :out_of_precision or on.spot.gap <= margin
+  if on != off {
+    expect not @fits(on, on.spot.anchor, on.spot.clearance + margin)
+    return
+  }
+
+  // To stay, the middle has to be too small for the ticket, for the ending or for its tilt.
+  middle = exact.centroid(@shape[found.polygon].outline) else return
+  var needed = max(found.clearance - @tolerance, 0.0)
+  if budget - found.squares_examined >= 4 {
+    needed = max(needed, found.clearance + found.gap - @tolerance)
+  }
+
+  if off.angle != @home() { needed = max(needed, found.clearance) }
+  expect (found.anchor - middle).length() <= margin or not @fits(off, middle, needed + margin)
+}
+
+fn any_tolerance(edit rng: random.Rng) -> F64 {
+  [0.0, 1e-6, 0.1, 0.5, 2.0, F64.infinity()][rng.below(6)]
+}
+
+// A rectangle at any angle, with each corner moved by up to `roughness`.
+fn parcel(roughness: F64, edit rng: random.Rng) -> Polygon {
+  turn = (360.0 * rng.float()).to_radians()
+  outline = rectangle(0, 0, 30.0 + 100.0 * rng.float(), 8.0 + 30.0 * rng.float())
+    .map(corner => corner + vec2(rng.float(), rng.float()) * roughness)
+  Polygon { outline: outline.map(corner => corner.rotate(vec2(turn.cos(), turn.sin()))) }
+}
+
+test "the middle is taken just when it should be, in tangled shapes" (seed: u32, budget: u8) {
+  var rng = random.new(seed)
+  shape = List.filled_by(rng.between(1, 3), _ => samples.tangle(edit rng))
+  any_call(shape, any_tolerance(edit rng), edit rng).check_choice(budget)
+}
+
+test "the middle is taken just when it should be, in rough parcels" (seed: u32, budget: u8) {
+  var rng = random.new(seed)
+  shape = List.filled_by(rng.between(1, 2), _ => parcel([0.0, 0.1, 3.0][rng.below(3)], edit rng))
+  any_call(shape, any_tolerance(edit rng), edit rng).check_choice(8 * Int(budget))
+}
+
+test "a rectangular parcel's label goes to its middle" (seed: u32) {
+  var rng = random.new(seed)
+  polygon = parcel(0, edit rng)
+  spot = any_call([polygon], 0.1, edit rng).run(1_000_000, true).spot
+  expect (spot.anchor - (polygon.outline[0] + polygon.outline[2]) / 2.0).length() <= margin
+  expect spot.ending == :within_tolerance
+}
+
+test "the rules for the middle hold at the ends of F64's range and precision" (
+  seed: u32,
+  budget: u8,
+) {
+  var rng = random.new(seed)
+  (scale, offset) = samples.any_placing(edit rng)
+  shape = [samples.moved(samples.tangle(edit rng), scale, offset)]
+  _ = any_call(shape, scale * any_tolerance(edit rng), edit rng).check(budget)
+}
+
+test "the rules for the middle hold among many holes, and however far they reach" (
+  seed: u32,
+  budget: u8,
+) {
+  var rng = random.new(seed)
+  polygon = if rng.chance(0.5) { samples.riddled(edit rng) } else { samples.far_flung(edit rng) }
+  _ = any_call([polygon], any_tolerance(edit rng), edit rng).check(budget)
+}
