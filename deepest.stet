@@ -99,7 +99,7 @@ pub fn largest_circle(
   claim if succeeds { keeps_promises(result, shape, tolerance, budget) }
   claim if succeeds { Region.examine.calls.size == result.squares_examined }
   claim if succeeds {
-    any search.run returned outcome { reports(result, outcome) }
+    any search.run returned found { follows(result, found, shape, tolerance, prefer_middle) }
   }
 
   claim if succeeds {
@@ -130,7 +130,7 @@ pub fn largest_box(
   claim if succeeds { keeps_promises(result, shape, tolerance, budget) }
   claim if succeeds { Region.examine.calls.size == result.squares_examined }
   claim if succeeds {
-    any search.run returned outcome { reports(result, outcome) }
+    any search.run returned found { follows(result, found, shape, tolerance, prefer_middle) }
   }
 
   claim if succeeds {
@@ -164,8 +164,9 @@ pub fn largest_turned_box(
   claim if succeeds { Region.examine.calls.size == result.squares_examined }
   claim if succeeds { least_angle <= result.angle <= greatest_angle }
   claim if succeeds {
-    any search.run returned outcome {
-      reports(spot_of(result), outcome) and identical(result.angle, outcome.best.angle)
+    any search.run returned found {
+      follows(spot_of(result), found, shape, tolerance, prefer_middle)
+        and identical(result.angle, found.best.angle)
     }
   }
 
@@ -257,6 +258,31 @@ spec fn reports(spot: Spot, outcome: search.Outcome) -> Bool {
     and spot.ending == outcome.ending
 }
 
+// The caller is told what the search found, or asked for the middle and is given it. Its gap then
+// reaches up to the same ceiling as the search's.
+spec fn follows(
+  spot: Spot,
+  found: search.Outcome,
+  shape: [Polygon],
+  tolerance: F64,
+  prefer_middle: Bool,
+) -> Bool {
+  spot.polygon == found.best.polygon
+    and spot.squares_examined == found.squares_examined
+    and (reports(spot, found)
+      or (prefer_middle
+        and spot.clearance >= found.best.clearance - tolerance
+        and identical(spot.gap, max(found.ceiling, spot.clearance) - spot.clearance)
+        and is_at_middle(spot, shape)))
+}
+
+spec fn is_at_middle(spot: Spot, shape: [Polygon]) -> Bool {
+  spot.polygon < shape.size
+    and if centroid.of(shape[spot.polygon].outline) returns center {
+      identical(center, some(spot.anchor))
+    }
+}
+
 spec fn is_true_of(
   problem: Problem,
   shape: [Polygon],
@@ -318,9 +344,24 @@ fn find_spot(
   claim never fails :bad_proportions
   claim if succeeds { Region.examine.calls.size == result.spot.squares_examined }
   claim if succeeds {
-    any search.run returned outcome {
-      reports(result.spot, outcome) and identical(result.angle, outcome.best.angle)
+    any search.run returned found {
+      follows(result.spot, found, shape, tolerance, prefer_middle)
+        and identical(result.angle, found.best.angle)
+        and (result.angle == range.home() or result.spot.clearance > found.home.ceiling())
     }
+  }
+
+  // Any other answer is the one that was measured at the middle, with the caller's own settings.
+  claim if succeeds {
+    (any search.run returned found { reports(result.spot, found) })
+      or any middle.prefer returned moved { reports(result.spot, moved) }
+  }
+
+  claim before middle.prefer(found, region, _, allowed_loss, limit) {
+    region.is_from(shape, figure, range)
+      and identical(allowed_loss, tolerance)
+      and limit == budget
+      and any search.run returned outcome { identical(outcome, found) }
   }
 
   claim if succeeds { range.holds(result.angle) }
@@ -332,6 +373,7 @@ fn find_spot(
 
   var regions = List<Region>()
   for index in 0..shape.size {
+    invariant every listed in regions { listed.is_from(shape, figure, range) }
     invariant every done in 0..index {
       if Region.of(shape, done, figure, range) returns some(region) {
         any listed in regions { identical(listed, region) }

@@ -1,7 +1,8 @@
 // Moves a search's answer to the middle of its polygon, when that's about as good.
 
+import ../geometry/angles { Angles }
 import ../geometry/plane { Point }
-import ./region { Candidate, Region }
+import ./region { Region }
 import ./search { Ending, Outcome }
 
 // `region` is the one that won. The outcome is returned as it is, unless the middle is within the
@@ -13,6 +14,29 @@ pub fn prefer(
   tolerance: F64,
   budget: Int,
 ) -> Outcome {
+  proved require tolerance >= 0.0
+  proved require region.range.holds(found.best.angle) and region.polygon == found.best.polygon
+
+  claim identical(result, old found)
+    or (region.vouches_for(result.best)
+      and identical(result.best.anchor, middle)
+      and is_fair_move(old found, result, region.range, tolerance, budget))
+
+  claim identical(result, old found)
+    or result.ending != :out_of_precision
+    or result.gap <= old found.resolution
+    or result.gap <= region.resolution()
+
+  // Nothing else holds the anchor back.
+  claim if region.candidate_at(middle, old found.best.angle) returns some(best) {
+    if best.clearance >= old found.best.clearance - tolerance
+        and (best.angle == region.range.home() or best.clearance > (old found).home.ceiling())
+        and (max(old found.ceiling, best.clearance) - best.clearance <= tolerance
+          or budget - old found.squares_examined < 4) {
+      identical(result.best, best)
+    }
+  }
+
   best = region.candidate_at(middle, found.best.angle) else return found
   if best.clearance < found.best.clearance - tolerance { return found }
 
@@ -23,6 +47,26 @@ pub fn prefer(
   resolution = max(found.resolution, region.resolution())
   ending = ending_for(gap, tolerance, resolution, budget - found.squares_examined) else return found
   Outcome { ..found, best, gap, ending }
+}
+
+// It costs no more than the tolerance, and the gap, the ending and the tilt are true of the new
+// spot.
+pub spec fn is_fair_move(
+  found: Outcome,
+  moved: Outcome,
+  range: Angles,
+  tolerance: F64,
+  budget: Int,
+) -> Bool {
+  moved.best.clearance >= found.best.clearance - tolerance
+    and moved.best.polygon == found.best.polygon
+    and identical(moved.best.angle, found.best.angle)
+    and moved.squares_examined == found.squares_examined
+    and moved.gap >= 0.0
+    and identical(moved.gap, max(found.ceiling, moved.best.clearance) - moved.best.clearance)
+    and (moved.ending == :within_tolerance) == (moved.gap <= tolerance)
+    and (moved.ending != :out_of_budget or budget - moved.squares_examined < 4)
+    and (moved.best.angle == range.home() or moved.best.clearance > found.home.ceiling())
 }
 
 // The search's gap and the cost of moving add up, to as much as twice the tolerance. Returns none

@@ -156,7 +156,10 @@ pub fn Region.candidate_at(self, anchor: Point, angle: Angle) -> Candidate? {
   proved require @range.holds(angle)
 
   claim if result is some(found) {
-    @vouches_for(found) and identical(found.anchor, anchor) and identical(found.angle, angle)
+    @vouches_for(found)
+      and found.polygon == @polygon
+      and identical(found.anchor, anchor)
+      and identical(found.angle, angle)
   }
 
   if @tree.contains(anchor) { @measure(anchor, angle) } else { none }
@@ -165,7 +168,7 @@ pub fn Region.candidate_at(self, anchor: Point, angle: Angle) -> Candidate? {
 fn Region.measure(self, anchor: Point, angle: Angle) -> Candidate {
   proved require @range.holds(angle)
 
-  claim @vouches_for(result)
+  claim @vouches_for(result) and result.polygon == @polygon
   claim identical(result.anchor, anchor) and identical(result.angle, angle)
 
   if @range.is_level() {

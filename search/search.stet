@@ -6,7 +6,7 @@
 
 import ../geometry/angles { Angles }
 import ./frontier { Frontier, Place, Square }
-import ./region { Candidate, Region }
+import ./region { Candidate, Ceiling, Region }
 
 // Why a search stopped.
 pub type Ending =
@@ -23,7 +23,7 @@ pub data Outcome {
   squares_examined: Size,
   ending: Ending,
   // No spot has more clearance than this. The gap is its lead over the best.
-  ceiling: F64,
+  ceiling: Ceiling,
   // The resolution that stopped the search, or 0 if none did.
   resolution: F64,
   // What was known of the home angle at the end.
@@ -69,7 +69,11 @@ pub fn run(regions: [Region], range: Angles, tolerance: F64, budget: Int) -> Out
     covers_all(frontier, regions, range)
       and identical(gap, result.gap)
       and identical(frontier.best, result.best)
+      and identical(frontier.ceiling(), result.ceiling)
   }
+
+  claim result.resolution == 0.0
+    or any region in regions { identical(result.resolution, region.resolution()) }
 
   // The angle is allowed. If it isn't the home angle, the box beats the ceiling of a frontier that
   // covers every point of every region at the home angle.
@@ -96,6 +100,7 @@ pub fn run(regions: [Region], range: Angles, tolerance: F64, budget: Int) -> Out
 
     invariant range.holds(leader.angle) and range.holds(frontier.best.angle)
     invariant identical(frontier.tolerance, tolerance) and ending == :within_tolerance
+    invariant resolution == 0.0
     invariant home.best.angle == range.home()
     invariant frontier.best.angle == range.home() or frontier.best.clearance > home.ceiling()
     invariant any region in regions { region.vouches_for(leader) }
