@@ -1,5 +1,5 @@
 // Draws a few awkward shapes as an SVG picture, each with its largest circle, its largest level
-// label and its largest turned one.
+// label and its largest turned one. Each prefers the middle, which centers those on the runway.
 
 import deepest { Point, Polygon, Spot, TurnedSpot }
 import markup
@@ -96,7 +96,8 @@ fn draw_panel(column: Int, row: Int, shape: [Polygon], caption: Str, figure: Htm
 fn main() {
   var panels = List<Html>()
   for column, sample in samples() {
-    circle = deepest.largest_circle(sample.shape, tolerance: 0.01, budget: 10_000)
+    circle =
+      deepest.largest_circle(sample.shape, tolerance: 0.01, budget: 10_000, prefer_middle: true)
     panels.push(
       draw_panel(
         column,
@@ -109,7 +110,14 @@ fn main() {
 
     // A letter is about half as wide as it's tall.
     width = F64(sample.name.size) / 2.0
-    label = deepest.largest_box(sample.shape, width, height: 1, tolerance: 0.01, budget: 10_000)
+    label = deepest.largest_box(
+      sample.shape,
+      width,
+      height: 1,
+      tolerance: 0.01,
+      budget: 10_000,
+      prefer_middle: true,
+    )
     panels.push(
       draw_panel(
         column,
@@ -128,6 +136,7 @@ fn main() {
       greatest_angle: 90,
       tolerance: 0.01,
       budget: 100_000,
+      prefer_middle: true,
     )
     caption = caption_of(turned.width, turned.height, turned.squares_examined)
     panels.push(
