@@ -105,6 +105,12 @@ fn main() {
   measure("90k holes", [Polygon { outline: field, holes: scattered(300) }])
   measure("90k islands", scattered(300).map(outline => Polygon { outline }))
 
+  shore = [Polygon { outline: coast(1_000_000) }]
+  report(
+    "coast of 1M edges, middle",
+    () => deepest.largest_circle(shore, 1e-4, budget, prefer_middle: true),
+  )
+
   // Showing that there's no inside takes a scan between each pair of vertices.
   measure("filled coast of 100k edges", [
     Polygon { outline: coast(50_000), holes: [coast(50_000)] },

@@ -89,9 +89,35 @@ fn check_lake() {
   check_turned("lake", [Polygon { outline }], -90, 100.0 / F64(1).hypot(0.25), 36.87)
 }
 
+// Each call has to end up at the middle of a strip that's 100 by 10, at 36.87 degrees.
+fn check_middle(name: Str, shape: [Polygon], middle: Point) {
+  circle = deepest.largest_circle(shape, 0.1, 100_000, prefer_middle: true)
+  box = deepest.largest_box(shape, 8, 1, 0.1, 100_000, prefer_middle: true)
+  turned = deepest.largest_turned_box(shape, 3, 1, -90, 30, 0.1, 100_000, prefer_middle: true)
+  for anchor in [circle.anchor, box.anchor, turned.anchor] {
+    if (anchor - middle).length() > 1e-6 { fail WrongAnswer { shape: name, spot: "{anchor}" } }
+  }
+}
+
+// The strip comes after many islands, far from the origin. Nearly all of its million vertices are
+// at one end, where many holes are too.
+fn check_middles() {
+  origin = vec2(500000.1, 5400000.1)
+  var outline = List.filled_by(1_000_000, i => origin + vec2(-6.0, 8.0) * (F64(i) / 1e6))
+  outline.extend([origin + vec2(-6.0, 8.0), origin + vec2(74.0, 68.0), origin + vec2(80.0, 60.0)])
+  holes = List.filled_by(many, i => {
+    square(origin.x + F64(i % 280) * 0.01, origin.y + F64(i / 280) * 0.01 + 4.0, 0.005)
+  })
+
+  var shape = List.filled_by(many, i => Polygon { outline: square(2.0 * F64(i), 0, 1) })
+  shape.push(Polygon { outline, holes })
+  check_middle("middles", shape, origin + vec2(37.0, 34.0))
+}
+
 fn main() {
   check_islands()
   check_holes()
   check_edges()
   check_lake()
+  check_middles()
 }
