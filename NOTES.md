@@ -1,8 +1,8 @@
 # Notes
 
 ## Open questions about the spec
-- **May the middle break rule 4, 7 or 8?** Its ticket moves the anchor whenever that costs no more than the tolerance, and names none of those rules. So they win, and the anchor stays in two more cases. One is when the move would widen the gap past the tolerance, though budget is left and the gap is more than rounding, since no ending would then be true. The other is when a turned label would no longer be known to beat every label at the home angle. To move in the first case too, there would have to be a fourth ending, or a finished gap of up to twice the tolerance.
-- **May a larger budget lose more than the tolerance, with the middle preferred?** The ticket accepts the tolerance at most, but also tries only the polygon and the angle that won. A short search may get a roomy middle, and a slightly longer one another polygon or angle that's far worse. The program tries just what the ticket says. So the limit holds if the larger budget's answer is `:within_tolerance`, or has the same polygon and angle, and may not otherwise.
+- **May the middle break rule 4, 7 or 8?** Its ticket moves the anchor whenever that costs no more than the tolerance, and names none of those rules. So they win, and the anchor stays in two more cases. One is when the move would widen the gap past the tolerance, though budget is left and the gap is more than rounding, since no ending would then be true. The other is when a turned label would no longer be known to beat every label at the home angle. No true rectangle was held back among 2,000. But with each corner off by up to the tolerance, the first case held back a third of turned 3:1 labels and two thirds of 8:1 ones. To move those too, there would have to be a fourth ending, or a finished gap of up to twice the tolerance.
+- **May a larger budget lose more than the tolerance, with the middle preferred?** The ticket accepts the tolerance at most, but also tries only the polygon and the angle that won. A short search may get a roomy middle, and a slightly longer one another polygon or angle that's worse. In tests/middle.tests, a budget of 0 gets 3.33 and one of 4 gets 2.93, at a tolerance of 0.1. The program tries just what the ticket says. So the limit holds if the larger budget's answer is `:within_tolerance`, or has the same polygon and angle, and may not otherwise.
 
 ## Rules that must always hold
 1. My anchor is strictly inside a polygon and outside all of its holes, however small the budget.

@@ -75,6 +75,33 @@ A tilted label is harder to read. So the answer is at exactly the *home angle*, 
 
 One budget covers the whole call. Each look at a square, for one angle or a span of them, counts as one, and up to three of the budget go unused. The clearance is rounded down, and the bound behind the gap up, each by about 1e-14 of the polygon's size plus 4e-150, times the ratio of the box's sides. A corner is right to within 1e-15 of the clearance plus the anchor's distance from the origin, so it can lie that far outside.
 
+## Preferring the middle
+In a long parcel many spots tie, and you get the first that's found. Pass `prefer_middle: true` to any of the three calls to get the middle instead, when it's about as good.
+
+```stet
+import vectors { vec2 }
+import local/deepest { Polygon }
+
+fn main() {
+  parcel = Polygon {
+    outline: [vec2(0.0, 0.0), vec2(80.0, 60.0), vec2(74.0, 68.0), vec2(-6.0, 8.0)],
+  }
+
+  marker = deepest.largest_circle([parcel], tolerance: 0.1, budget: 10_000, prefer_middle: true)
+  Console.print("marker at {marker.anchor.x}, {marker.anchor.y}")  // 37, 34
+}
+```
+
+The search runs as usual. However it ends, the same figure is then tried at the same angle, at the middle of the polygon that won. That's the center of area of its outline, which holes don't shift. If the clearance there is at least the found one less the tolerance, the anchor moves, and the size, corners, gap and ending describe the new spot. The polygon, the angle and the count of squares never change.
+
+Otherwise you get the same answer as with the option off. You also get that if:
+
+- **There's no middle inside.** It may be outside, on an edge or in a hole. An outline whose signed area is 0 or lost in rounding, such as a bow tie, has none.
+- **No ending would be true.** What the move costs is added to the gap. If that takes the gap past the tolerance, the anchor only moves if the budget is spent or the gap is only rounding. A rectangle's middle costs nothing, but this often holds back a parcel that's only roughly one.
+- **A turned label wouldn't earn its tilt.** At the middle, it still has to beat the search's bound on every label at the home angle.
+
+With the option on, a larger budget may give a smaller clearance. It's smaller by the tolerance at most, if its answer is `:within_tolerance` or has the same polygon and angle. Otherwise it can be by more, since only the winner's middle is tried.
+
 ## Limits
 These hold for all three calls. The gap and the ending stay true in each case.
 
@@ -85,10 +112,10 @@ These hold for all three calls. The gap and the ending stay true in each case.
 - **Extreme ratios are accepted,** up to 1e100. But at 1e9 a triangle outlasts two million squares, and from about 1e15 (1e14 if the box may turn) rounding leaves a square with a box of size 0.
 
 ## Demo
-demo/main.stet prints an SVG picture of some shapes with their circles, level labels and turned labels. Build it with `stet build demo/main.stet -o tmp/demo`, and run `tmp/demo > tmp/demo.svg`.
+demo/main.stet prints an SVG picture of some shapes with their circles, level labels and turned labels, all of which prefer the middle. Build it with `stet build demo/main.stet -o tmp/demo`, and run `tmp/demo > tmp/demo.svg`.
 
 ## Speed
-For a circle or a level box, most shapes need a few hundred squares. In bench/main.stet, a coast of a million edges takes about 0.1 s, 90,000 islands 0.4 s, and a field with 90,000 holes 3.5 s.
+For a circle or a level box, most shapes need a few hundred squares. In bench/main.stet, a coast of a million edges takes about 0.1 s, 90,000 islands 0.4 s, and a field with 90,000 holes 3.5 s. Preferring the middle adds about 0.2 s for each million edges in the outline that won.
 
 A long, thin part needs squares in proportion to its length over the best clearance, so a strip or a spike that's millions of times as long as that outlasts a budget of two million. Squares cost more among many long, slanted edges, since the index holds upright rectangles: two million take about 30 s among 400 diagonal rows, and 1 s if the rows are level.
 
@@ -118,10 +145,11 @@ The proofs are about calls that return or fail. That a call always ends, and nev
 - **A square is discarded** only when its bound beats the best by no more than the tolerance.
 - **The size that you draw** is the clearance, in your proportions, however the search ended. The clearance was measured at the anchor and the angle, with your figure, in the index of that polygon's edges. The index holds each edge under its own ring, and nothing else. It leaves out only holes that lie clear of the outline's bounds. That it finds the nearest edge, and so that the figure fits, is only tested.
 - **The ending.** It's `:within_tolerance` exactly when the gap is within the tolerance. It's `:out_of_budget` only when fewer than four squares are left, and `:out_of_precision` only when the gap is down to the resolution of one of the polygons, which needn't be the anchor's. No square is split once the gap is within its polygon's resolution. That's never finer than the spacing of F64s at the corners of the polygon's first square, if the largest coordinate there is between 1e-20 and 1e25. The rest of that range, and that the resolution is no coarser than rounding needs, are only tested.
+- **The middle.** With the option off, you're told just what the search found. With it on, you're told that, or of a spot at the middle of the same polygon, with the same angle and count of squares, and a clearance that's smaller by the tolerance at most. The rest of this list holds either way. That the middle is the center of area, and that it's taken whenever it should be, are only tested.
 - **Refusals.** Bad settings, proportions and coordinates are always refused, and are only blamed when they're bad. A bad point's place names a bad point. Any other shape is refused only if no first point was found in any of its polygons. That such a shape really has no room inside is only tested.
 
 ## What's checked on every call
 The anchor is strictly inside its polygon and outside the holes. That's checked against your own polygon, and it's proved that no answer skips the check. If the check failed, the call would panic. The inside test itself, and that the index agrees with it, are only tested.
 
 ## What's tested
-The geometry is tested against a model in exact arithmetic (tests/exact.tests), on tangled shapes, on lists of up to 12 polygons, among up to 40 holes, with holes that reach as far as 1e99, and at the ends of F64's range. For a turned box, the model's sines and cosines are right to 30 places, and rivals come from the level search of a turned copy of the shape. A refusal for having no inside is judged by a separate, slow search for one (tests/cells.tests). That a larger budget never gives a worse answer, and that a hole clear of its outline's bounds changes nothing, are only tested too. test/large.stet checks known answers for 70,000 polygons, 70,000 holes and a million edges.
+The geometry is tested against a model in exact arithmetic (tests/exact.tests), on tangled shapes, on lists of up to 12 polygons, among up to 40 holes, with holes that reach as far as 1e99, and at the ends of F64's range. For a turned box, the model's sines and cosines are right to 30 places, and rivals come from the level search of a turned copy of the shape. A refusal for having no inside is judged by a separate, slow search for one (tests/cells.tests). The center of area is tested against the same model. That a larger budget never gives a worse answer, how much worse it can be with the middle preferred, and that a hole clear of its outline's bounds changes nothing, are only tested too. test/large.stet checks known answers for 70,000 polygons, 70,000 holes and a million edges.
