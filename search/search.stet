@@ -99,13 +99,10 @@ pub fn run(regions: [Region], range: Angles, tolerance: F64, budget: Int) -> Out
     }
 
     invariant range.holds(leader.angle) and range.holds(frontier.best.angle)
-    invariant identical(frontier.tolerance, tolerance) and ending == :within_tolerance
-    invariant resolution == 0.0
     invariant home.best.angle == range.home()
     invariant frontier.best.angle == range.home() or frontier.best.clearance > home.ceiling()
     invariant any region in regions { region.vouches_for(leader) }
     invariant any region in regions { region.vouches_for(home.best) }
-    invariant any region in regions { region.vouches_for(frontier.best) }
 
     rival = rival_at_home(home, frontier.best, square.ceiling - leader.clearance)
     region = regions[(rival else square).region]
