@@ -136,17 +136,26 @@ A straight side that's cut into very many edges is slow too, since a box that li
 The budget limits squares, and so the search's memory, at about 70 bytes for each. It doesn't cover indexing the edges or finding a first point inside. Those are quick for any polygon whose middle has some inside. But showing that a polygon has none can take quadratic time, or cubic if its edges cross each other everywhere: 0.7 s for a scribble of 400 edges that's also its own hole.
 
 ## What's proved
-The proofs are about calls that return or fail. That a call always ends, and never panics, is only tested.
+The proofs cover how the search keeps its books, and not its geometry. So **that your figure really fits, and that no spot beats it by more than the gap, are only tested.** The proved parts of those two rules are below, and the gaps that the rules share come after them.
 
-- **The budget.** The squares examined never exceed it, and the count that you're told is the true one.
-- **Every polygon is searched** in which a first point inside can be found, however long the list. That depends only on the polygon itself. That the scan finds a point wherever there's room is only tested.
-- **No part of a polygon is lost.** Its first square holds all of its inside. Each point of that, at each allowed angle, stays in some square, open or discarded, and the gap allows for the bounds of all of those. That no point beats its square's bound is only tested.
-- **The angle** is in your range. If it isn't the home angle, the clearance is above the bounds of a set of squares that hold every point of every searched polygon at the home angle. That those bounds are true is only tested, and so are the corners.
-- **A square is discarded** only when its bound beats the best by no more than the tolerance.
-- **The size that you draw** is the clearance, in your proportions, however the search ended. The clearance was measured at the anchor and the angle, with your figure, in the index of that polygon's edges. The index holds each edge under its own ring, and nothing else. It leaves out only holes that lie clear of the outline's bounds. That it finds the nearest edge, and so that the figure fits, is only tested.
-- **The ending.** It's `:within_tolerance` exactly when the gap is within the tolerance. It's `:out_of_budget` only when fewer than four squares are left, and `:out_of_precision` only when the gap is down to the resolution of one of the polygons, which needn't be the anchor's. No square is split once the gap is within its polygon's resolution. That's never finer than the spacing of F64s at the corners of the polygon's first square, if the largest coordinate there is between 1e-20 and 1e25. The rest of that range, and that the resolution is no coarser than rounding needs, are only tested.
-- **The middle.** With the option off, you're told just what the search found. With it on, you're told that, or of a spot at the middle of the same polygon, with the same angle and count of squares, and a clearance that's smaller by the tolerance at most. The rest of this list holds either way. That the middle is the center of area, and that it's taken whenever it should be, are only tested.
-- **Refusals.** Bad settings, proportions and coordinates are always refused, and are only blamed when they're bad. A bad point's place names a bad point. Any other shape is refused only if no first point was found in any of its polygons. That such a shape really has no room inside is only tested.
+- **The budget.** No more squares are examined than it allows, and the count that you're told is the true one.
+- **No polygon is left out,** however long the list, if a first scan finds a point inside it. That scan depends only on the polygon itself.
+- **No part of a polygon is lost.** Every point inside it, at every allowed angle, stays in some square. Each square has a *bound*, the most clearance that it's thought to hold, and the gap allows for the bound of every square, even a discarded one.
+- **A square is discarded** only when its bound beats the best spot found by no more than the tolerance.
+- **The size that you draw** is in your proportions, and its diameter or longer side is twice the clearance. That clearance was measured at your anchor and angle, with your figure, in an index of that polygon's edges. The index has every edge and no others, except that it leaves out holes that lie clear of the outline's bounds.
+- **The angle** is in your range. A label only leaves the home angle if it beats the bounds for every spot at that angle.
+- **The ending** is `:within_tolerance` exactly when the gap is within the tolerance. It's `:out_of_budget` only when fewer than four squares are left. It's `:out_of_precision` only when the gap is down to one polygon's *resolution*, which is the search's estimate of its rounding. That polygon needn't be the anchor's.
+- **Splitting stops** once the gap is within the resolution of the polygon that's being measured. That resolution is never finer than the spacing of F64s there. This is proved if the largest coordinate of the polygon's first square is from 1e-20 to 1e25, and tested otherwise.
+- **The middle.** With the option off, you're told just what the search found. With it on, you get that or the middle of the same polygon, with the same angle and count of squares, and you lose no more clearance than the tolerance. The other rules hold either way. That the middle is the center of area, and that it's taken whenever it should be, are only tested.
+- **Refusals.** Bad settings, proportions, angles and coordinates are always refused, and are only blamed when they're bad. If a point is blamed, it's a bad one. Any other shape is refused only if the first scan finds no point inside any of its polygons.
+
+The rules rest on these, which are only tested:
+
+- The first scan finds a point wherever there's room.
+- Each square is measured against its own polygon, and no spot in it beats its bound.
+- The index finds the nearest edge and the right distance to it, and a turned box's corners are right.
+- The resolution is no coarser than rounding needs.
+- A call always ends, and never panics.
 
 ## What's checked on every call
 The anchor is strictly inside its polygon and outside the holes. That's checked against your own polygon, and it's proved that no answer skips the check. If the check failed, the call would panic. The inside test itself, and that the index agrees with it, are only tested.
