@@ -2,6 +2,7 @@
 // that fails is logged.
 
 import deepest { Point, Polygon }
+import random
 import vectors { vec2 }
 
 type Checks { failures: Size = 0 }
@@ -44,6 +45,10 @@ fn Checks.compare_ways(
   @verify(false, "{name} took {first.ms()} ms, and {second.ms()} ms with x and y swapped")
 }
 
+fn rectangle(left: F64, bottom: F64, right: F64, top: F64) -> List<Point> {
+  [vec2(left, bottom), vec2(right, bottom), vec2(right, top), vec2(left, top)]
+}
+
 // Its teeth point up, and are 1 wide and 1 apart.
 fn comb(teeth: Size, height: F64) -> List<Point> {
   var outline: List<Point> = [vec2(0.0, -1.0)]
@@ -55,7 +60,7 @@ fn comb(teeth: Size, height: F64) -> List<Point> {
   outline + [vec2(2.0 * F64(teeth), -1.0)]
 }
 
-fn Checks.comb(edit self) {
+fn Checks.check_comb(edit self) {
   upright = Polygon { outline: comb(5000, 100) }
   spot = deepest.largest_circle([upright], 0.01, 500_000)
   @verify(spot.clearance.is_near(0.62113, 5e-6) and spot.ending == :out_of_budget, "comb: {spot}")
@@ -68,8 +73,41 @@ fn Checks.comb(edit self) {
   })
 }
 
+// The ways in which a polygon can have thousands of parts side by side.
+type Row = teeth | teeth_and_a_hole | toothed_hole | slots | zigzag
+
+fn any_row(kind: Row, edit rng: random.Rng) -> Polygon {
+  (count, height) = (rng.between(2000, 4000), 30.0 + 100.0 * rng.float())
+  frame = rectangle(-0.5, -1.5, 2.0 * F64(count) + 0.5, height + 0.5)
+  match kind {
+    :teeth => Polygon { outline: comb(count, height) }
+    :teeth_and_a_hole => Polygon { outline: comb(count, height), holes: [[vec2(0.5, 0.5)]] }
+    :toothed_hole => Polygon { outline: frame, holes: [comb(count, height)] }
+    :slots => {
+      var holes = List.filled_by(count, i => rectangle(2.0 * F64(i), 0, 2.0 * F64(i) + 1.0, height))
+      rng.shuffle(edit holes)
+      Polygon { outline: frame, holes }
+    }
+    :zigzag => {
+      peaks = List.filled_by(2 * count + 1, i => vec2(F64(i), height * F64(i % 2)))
+      Polygon { outline: peaks + [vec2(2.0 * F64(count), -1.0), vec2(0.0, -1.0)] }
+    }
+  }
+}
+
+// A circle has no direction, so the way that a shape lies shouldn't matter much to its cost.
+fn Checks.check_rows(edit self) {
+  var rng = random.new(1)
+  for kind in Row.all {
+    @compare_ways("a row of {kind}", any_row(kind, edit rng), shape => {
+      _ = deepest.largest_circle(shape, 0, 100_000)
+    })
+  }
+}
+
 fn main() -> u8 {
   var checks = Checks {}
-  checks.comb()
+  checks.check_comb()
+  checks.check_rows()
   if checks.failures == 0 { 0 } else { 1 }
 }
