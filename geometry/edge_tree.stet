@@ -3,7 +3,7 @@
 
 import ./figure { Measure }
 import ./plane { Edge, Point, Rect, are_in_range }
-import ./polygon { Polygon, edge_from, is_surrounded }
+import ./polygon { Place, Polygon, edge_from, is_surrounded }
 
 const edges_per_run = 8
 
@@ -14,17 +14,24 @@ pub type EdgeTree {
   pub readonly outline_bounds: Rect,
   edges: List<Edge>,
   runs: List<Run>,
-  // Two binary trees, over the runs' bounds and over their shadows. Node 1 is the root, node n's
-  // children are 2n and 2n + 1, and the leaves are the second half of the list.
+  // A binary tree over the runs' bounds. Node 1 is the root, node n's children are 2n and 2n + 1,
+  // and the leaves are the second half of the list.
   nodes: List<Rect>,
-  shadows: List<Rect>,
+  // Each ring, by its number.
+  rings: List<Ring>,
+  // The same kind of tree, over the runs in the order of `edges`. So a node whose runs are all of
+  // one ring bounds an unbroken chain of its edges.
+  chains: List<Rect>,
+  // The holes' numbers, with neighbors together, and a tree over their bounds.
+  holes: List<Size>,
+  hole_nodes: List<Rect>,
 }
 
 // A few edges that follow each other round one ring, and so lie close together.
-//
-// Its shadow is its bounds, extended to the left side of its ring. That's where a ray has to start
-// for the run to matter, since one from further left leaves the ring as often as it enters.
-data Run { ring: Size, first: Size, end: Size, bounds: Rect, shadow: Rect }
+data Run { ring: Size, first: Size, end: Size, bounds: Rect }
+
+// Its edges are from `first` to `end`, and its runs start at `first_leaf` of the chains' leaves.
+data Ring { first: Size = 0, end: Size = 0, first_leaf: Size = 0, bounds: Rect = Rect.empty() }
 
 pub data Nearest { edge: Edge, distance: F64 }
 
@@ -82,11 +89,35 @@ pub fn EdgeTree.new(polygon: Polygon) -> EdgeTree {
     if not is_stray(hole, outline_bounds) { add_ring(edit edges, edit runs, index + 1, hole) }
   }
 
+  rings = rings_of(runs, polygon.holes.size + 1)
+  chains = build_nodes(runs, run => run.bounds)
+
   // An outline's runs are already in an order that keeps neighbors together, but holes needn't be.
   if runs.size > outline_runs { runs = in_curve_order(runs, outline_bounds) }
   nodes = build_nodes(runs, run => run.bounds)
-  shadows = build_nodes(runs, run => run.shadow)
-  EdgeTree { outline_bounds, edges, runs, nodes, shadows }
+  holes = holes_in_order(runs, rings)
+  hole_nodes = build_nodes(holes, hole => rings[hole].bounds)
+  EdgeTree { outline_bounds, edges, runs, nodes, rings, chains, holes, hole_nodes }
+}
+
+// The runs are still in the order of their edges. A ring that has none is left empty.
+fn rings_of(runs: [Run], count: Int) -> List<Ring> {
+  var rings = List.filled(count, Ring {})
+  for leaf, run in runs {
+    edit ring = rings[run.ring]
+    if ring.first == ring.end { ring = Ring { first: run.first, first_leaf: leaf } }
+    ring.end = run.end
+    ring.bounds = ring.bounds.union(run.bounds)
+  }
+
+  rings
+}
+
+// Each hole comes where its first run does.
+fn holes_in_order(runs: [Run], rings: [Ring]) -> List<Size> {
+  runs.filter_map(run => {
+    if run.ring != outline_ring and run.first == rings[run.ring].first { run.ring } else { none }
+  })
 }
 
 // Whether a hole lies clear of its outline's bounds. It then takes nothing from the inside, and
@@ -111,7 +142,6 @@ fn add_ring(edit edges: List<Edge>, edit runs: List<Run>, ring: Size, points: [P
         or (other == ring and is_edge_of(points, edge)))
   }
 
-  left = Rect.around(points).low.x
   for start in 0..points.size by edges_per_run {
     invariant every run in runs { run.end <= edges.size }
     invariant every other: Size, edge: Edge {
@@ -128,8 +158,7 @@ fn add_ring(edit edges: List<Edge>, edit runs: List<Run>, ring: Size, points: [P
       bounds = bounds.union(edge.bounds())
     }
 
-    shadow = Rect { ..bounds, low: Point { x: left, y: bounds.low.y } }
-    runs.push(Run { ring, first, end: edges.size, bounds, shadow })
+    runs.push(Run { ring, first, end: edges.size, bounds })
   }
 }
 
@@ -167,12 +196,12 @@ fn hilbert_position(point: Point) -> Int {
 }
 
 // The leaves are padded to a power of two with empty rectangles, which no question ever enters.
-fn build_nodes(runs: [Run], area_of: fn(Run) -> Rect) -> List<Rect> {
+fn build_nodes<T>(items: [T], area_of: fn(T) -> Rect) -> List<Rect> {
   var leaves = 1
-  while leaves < runs.size { leaves *= 2 }
+  while leaves < items.size { leaves *= 2 }
 
   var nodes = List.filled(2 * leaves, Rect.empty())
-  for index, run in runs { nodes[leaves + index] = area_of(run) }
+  for index, item in items { nodes[leaves + index] = area_of(item) }
   for node in reverse 1..leaves { nodes[node] = nodes[2 * node].union(nodes[2 * node + 1]) }
   nodes
 }
@@ -215,41 +244,70 @@ fn EdgeTree.find_nearer(self, node: Size, point: Point, figure: any Measure, edi
 }
 
 // Calls visit with a ring and one of its edges, for at least the edges that touch the area.
-pub fn EdgeTree.each_near(self, area: Rect, visit: fn(Size, Edge)) { @walk(@nodes, area, visit) }
+pub fn EdgeTree.each_near(self, area: Rect, visit: fn(Size, Edge)) {
+  _ = all_leaves_near(@nodes, area, leaf => {
+    run = @runs[leaf]
+    for edge in @edges[run.first..run.end] { visit(run.ring, edge) }
+    true
+  })
+}
 
-fn EdgeTree.walk(self, nodes: [Rect], area: Rect, visit: fn(Size, Edge)) {
+// Whether each leaf that touches the area passes a test. It stops at the first that doesn't.
+fn all_leaves_near(nodes: [Rect], area: Rect, passes: fn(Int) -> Bool) -> Bool {
   var node = 1
   loop {
     if nodes[node].touches(area) {
-      run = @run_at(node) else {
+      if node < nodes.size / 2 {
         node *= 2
         continue
       }
 
-      for edge in @edges[run.first..run.end] { visit(run.ring, edge) }
+      if not passes(node - nodes.size / 2) { return false }
     }
 
     // Climb out of the subtrees that are finished, and go on to the next one.
     while node % 2 == 1 { node /= 2 }
-    if node == 0 { return }
+    if node == 0 { return true }
     node += 1
   }
 }
 
 // Gives the same answer as the polygon's own `contains`.
 pub fn EdgeTree.contains(self, point: Point) -> Bool {
-  var is_on_edge = false, is_in_outline = false, holes_crossed = List<Size>()
-  @walk(@shadows, Rect { low: point, high: point }, (ring, edge) => {
-    match edge.hit_by_ray(point) {
-      :misses => {}
-      :starts_on_edge => is_on_edge = true
-      :crosses if ring == outline_ring => is_in_outline = not is_in_outline
-      :crosses if holes_crossed.last() == ring => _ = holes_crossed.pop()
-      :crosses => holes_crossed.push(ring)
-    }
-  })
+  all_leaves_near(@hole_nodes, Rect { low: point, high: point }, leaf => {
+    @locate(point, @holes[leaf]) == :outside
+  }) and @locate(point, outline_ring) == :inside
+}
 
-  if is_on_edge or not is_in_outline { return false }
-  holes_crossed.sort()
-  holes_crossed.chunks(2).all(pair => pair.size == 2 and pair[0] == pair[1])
+// Casts a ray to the right, but only opens the chains whose bounds hold the point. One that's
+// wholly to the right is crossed an odd number of times just when its ends are on opposite sides
+// of the ray. So the cost doesn't grow with how many edges the ray crosses.
+fn EdgeTree.locate(self, point: Point, number: Size) -> Place {
+  (ring, spot) = (@rings[number], Rect { low: point, high: point })
+  var first = ring.first, leaf = @chains.size / 2 + ring.first_leaf, is_inside = false
+  while first < ring.end {
+    // Take the longest chain that starts here, stays in the ring and is clear of the point.
+    runs_left = (ring.end - first).ceil_div(edges_per_run)
+    var height = min(leaf.trailing_zeros(), runs_left.bit_width() - 1)
+    while height > 0 and @chains[leaf >> height].touches(spot) { height -= 1 }
+
+    (bounds, end) = (@chains[leaf >> height], min(first + (edges_per_run << height), ring.end))
+    if bounds.touches(spot) {
+      for edge in @edges[first..end] {
+        match edge.hit_by_ray(point) {
+          :misses => {}
+          :crosses => is_inside = not is_inside
+          :starts_on_edge => return :on_ring
+        }
+      }
+    } else if bounds.low.y <= point.y < bounds.high.y and bounds.low.x > point.x {
+      chord = Edge { start: @edges[first].start, end: @edges[end - 1].end }
+      if chord.spans_level(point.y) { is_inside = not is_inside }
+    }
+
+    first = end
+    leaf += 1 << height
+  }
+
+  if is_inside { :inside } else { :outside }
 }

@@ -30,6 +30,29 @@ test "the tree and the polygon agree among many holes that overlap" (seed: u32) 
   }
 }
 
+// It wanders over a grid in small steps, so most of its chains are clear of any one point.
+fn wandering_ring(edit rng: random.Rng) -> List<Point> {
+  var at = vec2(4.0, 4.0)
+  List.filled_by(rng.between(1, 300), _ => {
+    at += vec2(F64(rng.between(-1, 1)), F64(rng.between(-1, 1))) / 2.0
+    at
+  })
+}
+
+test "the tree and the polygon agree on long rings, wherever each starts among the runs" (
+  seed: u32,
+) {
+  var rng = random.new(seed)
+  holes = List.filled_by(rng.below(4), _ => wandering_ring(edit rng))
+  outline = each(wandering_ring(edit rng), samples.rectangle(-9, -9, 19, 19))
+  polygon = Polygon { outline, holes }
+  tree = EdgeTree.new(polygon)
+  for _ in 0..100 {
+    point = samples.grid_point(edit rng) + vec2(F64(rng.below(2)), F64(rng.below(2))) / 8.0
+    expect tree.contains(point) == polygon.contains(point)
+  }
+}
+
 fn edges_of(polygon: Polygon) -> List<Edge> {
   exact.all_sides(polygon).map(((start, end)) => Edge { start, end })
 }

@@ -6,7 +6,7 @@ import ./plane { Edge, Point }
 // repeat its first point at the end.
 pub data Polygon { outline: List<Point>, holes: List<List<Point>> = [] }
 
-type Place = inside | on_ring | outside
+pub type Place = inside | on_ring | outside
 
 // Whether the point is strictly inside the outline and strictly outside every hole. Where a ring
 // crosses itself, the parts that it goes round an even number of times are outside it.
