@@ -1,7 +1,8 @@
 // Times the built package on shapes that are large in awkward ways. Every check runs, and each one
 // that fails is logged.
 
-import deepest { Point, Polygon }
+import deepest { Point, Polygon, Spot }
+import math { pi, tau }
 import random
 import vectors { vec2 }
 
@@ -105,9 +106,88 @@ fn Checks.check_rows(edit self) {
   }
 }
 
+// Looks for a circle, which may take 5 s. `is_right` is given none if the shape is refused.
+fn Checks.find_circle(
+  edit self,
+  name: Str,
+  shape: [Polygon],
+  budget: Int,
+  is_right: fn(Spot?) -> Bool,
+) {
+  start = Clock.monotonic()
+  spot: Spot? = deepest.largest_circle(shape, 0.01, budget) catch :no_interior { none }
+  time = Clock.monotonic() - start
+  @verify(time <= 5s, "{name} took {time.ms()} ms, at a budget of {budget}")
+  answer: Text = if spot is some(found) { "{found}" } else { "no answer" }
+  @verify(is_right(spot), "{name} got {answer}, at a budget of {budget}")
+}
+
+// A budget of 0 has to get an anchor inside, and a full one a clearance from `least` to `most`.
+fn Checks.find_room(edit self, name: Str, polygon: Polygon, least: F64, most: F64) {
+  @find_circle(name, [polygon], 0, spot => spot is some(found) and polygon.contains(found.anchor))
+  @find_circle(name, [polygon], 1_000_000, spot => {
+    spot is some(found) and found.ending == :within_tolerance and least <= found.clearance <= most
+  })
+}
+
+fn disc(center: Point, radius: F64, vertices: Size) -> List<Point> {
+  List.filled_by(vertices, i => {
+    angle = tau * F64(i) / F64(vertices)
+    center + vec2(angle.cos(), angle.sin()) * radius
+  })
+}
+
+// Discs around these cover the district, which is a square of 1,000.
+fn transmitters() -> List<Point> {
+  List.filled_by(10_000, i => vec2(754.878, 569.841).map(step => step * F64(i + 1) % 1000.0))
+}
+
+fn district(centers: [Point]) -> Polygon {
+  Polygon { outline: rectangle(0, 0, 1000, 1000), holes: centers.map(at => disc(at, 20, 32)) }
+}
+
+fn Checks.check_covered_district(edit self) {
+  given: List<Polygon> = [
+    Polygon { outline: rectangle(2000, 0, 2100, 100) },
+    district(transmitters()),
+  ]
+  for (shape, middle) in [(given, vec2(2050.0, 50.0)), (given.map(swapped), vec2(50.0, 2050.0))] {
+    for budget in [0, 1_000_000] {
+      @find_circle("the district", shape[1..], budget, spot => spot is none)
+      @find_circle("the square and the district", shape, budget, spot => {
+        spot is some(found)
+          and found.anchor == middle
+          and found.polygon == 0
+          and 50.0 - 1e-9 <= found.clearance <= 50.0
+      })
+    }
+  }
+}
+
+fn Checks.check_pocket(edit self) {
+  centers = transmitters().filter(center => (center - vec2(300.0, 700.0)).length() > 20.0)
+  @verify(centers.size == 10_000 - 14, "the pocket has {centers.size} discs around it")
+  @find_room("the pocket", district(centers), 1.974, 1.985)
+}
+
+fn Checks.check_cape(edit self) {
+  cape = List.filled_by(100_001, k => {
+    angle = pi * F64(k) / 1e5
+    vec2(500.0 + 50.0 * angle.cos(), 1000.0 + 50.0 * angle.sin())
+  })
+
+  var polygon = district(transmitters())
+  polygon.outline = polygon.outline[..3] + cape + polygon.outline[3..]
+  @find_room("the cape", polygon, 18.11, 18.121)
+  @find_room("the swapped cape", swapped(polygon), 18.11, 18.121)
+}
+
 fn main() -> u8 {
   var checks = Checks {}
   checks.check_comb()
   checks.check_rows()
+  checks.check_cape()
+  checks.check_pocket()
+  checks.check_covered_district()
   if checks.failures == 0 { 0 } else { 1 }
 }
