@@ -182,6 +182,65 @@ fn Checks.check_cape(edit self) {
   @find_room("the swapped cape", swapped(polygon), 18.11, 18.121)
 }
 
+// The ways in which thousands of holes can cover the district's square.
+type Cover = small_discs | large_discs | fine_discs | tiles | strips | fan
+
+// A grid that reaches past the square, with each point moved by up to a third of a step.
+fn rough_grid(steps: Size, edit rng: random.Rng) -> List<List<Point>> {
+  List.filled_by(steps + 3, row => {
+    List.filled_by(steps + 3, column => {
+      at = vec2(F64(column - 1), F64(row - 1)) + vec2(rng.float(), rng.float()) / 3.0
+      at * (1000.0 / F64(steps))
+    })
+  })
+}
+
+fn any_cover(kind: Cover, edit rng: random.Rng) -> List<List<Point>> {
+  (center, turn) = (vec2(500.0, 500.0), disc(vec2(0.0, 0.0), 1, 360)[rng.between(10, 80)])
+  match kind {
+    :small_discs => rough_grid(100, edit rng).flat_map(row => row.map(at => disc(at, 10, 24)))
+    :large_discs => rough_grid(60, edit rng).flat_map(row => row.map(at => disc(at, 150, 24)))
+    :fine_discs => rough_grid(15, edit rng).flat_map(row => row.map(at => disc(at, 70, 1000)))
+    :tiles => {
+      grid = rough_grid(200, edit rng)
+      List.filled_by(202 * 202, i => {
+        (row, column) = (i / 202, i % 202)
+        ring: List<Point> = [
+          grid[row][column],
+          grid[row][column + 1],
+          grid[row + 1][column + 1],
+          grid[row + 1][column],
+        ]
+        ring
+      })
+    }
+    :strips => List.filled_by(10_000, i => {
+      (left, reach) = (0.15 * F64(i) - 750.0, 750.0 + 100.0 * rng.float())
+      rectangle(left, -reach, left + 0.2, reach).map(corner => center + corner.rotate(turn))
+    })
+    :fan => {
+      rim = disc(center, 750, 10_000)
+      hub = center + turn * 100.0
+      List.filled_by(rim.size, i => rim[i..=i] + [rim[(i + 1) % rim.size], hub])
+    }
+  }
+}
+
+// Each cover has to be refused, and has to get an anchor once the holes over one point are gone.
+fn Checks.check_covers(edit self) {
+  var rng = random.new(1)
+  for kind in Cover.all {
+    var polygon = Polygon { outline: rectangle(0, 0, 1000, 1000), holes: any_cover(kind, edit rng) }
+    @find_circle("a cover of {kind}", [polygon], 0, spot => spot is none)
+
+    bare = vec2(rng.float(), rng.float()) * 200.0
+    polygon.holes.retain(hole => not Polygon { outline: hole }.contains(bare))
+    @find_circle("a pocket among {kind}", [polygon], 0, spot => {
+      spot is some(found) and polygon.contains(found.anchor)
+    })
+  }
+}
+
 fn main() -> u8 {
   var checks = Checks {}
   checks.check_comb()
@@ -189,5 +248,6 @@ fn main() -> u8 {
   checks.check_cape()
   checks.check_pocket()
   checks.check_covered_district()
+  checks.check_covers()
   if checks.failures == 0 { 0 } else { 1 }
 }
