@@ -133,7 +133,11 @@ A turned box needs more. These are bench/main.stet's costs for an 8:1 box from -
 
 A straight side that's cut into very many edges is slow too, since a box that lies along it is equally near them all. At a tolerance of 0.1, a parcel cut into 400 edges takes 0.06 s, and one cut into 40,000 takes 8 s, so drop such points first.
 
-The budget limits squares, and so the search's memory, at about 70 bytes for each. It doesn't cover indexing the edges or finding a first point inside. Those are quick for any polygon whose middle has some inside. But showing that a polygon has none can take quadratic time, or cubic if its edges cross each other everywhere: 0.7 s for a scribble of 400 edges that's also its own hole.
+The budget limits squares, and so the search's memory, at about 70 bytes for each. It doesn't cover indexing the edges or finding a first point inside. Those are usually quick, even if holes cover the polygon: a square under 10,000 overlapping discs of 32 edges is refused in 0.7 s, and one under 100,000 in 10 s. Three kinds of polygon can take longer, at any budget:
+
+- **An outline that crosses itself everywhere** can take cubic time if it has little or no inside. A scribble that's also its own hole is refused in 0.2 s with 400 edges, 2 s with 1,000 and 50 s with 3,000.
+- **Thousands of long, slanted edges** can take quadratic time. A square under 10,000 thin strips at random angles takes 5 s, and a star of 20,000 long spikes that's also its own hole takes 16 s.
+- **A polygon that's nearly covered by overlapping holes** can take minutes if it has some inside halfway up, all of its inside is finely drawn, and a point or a level edge lies at the very middle of the widest stretch there. NOTES.md says why.
 
 ## What's proved
 The proofs cover how the search keeps its books, and not its geometry. So **that your figure really fits, and that no spot beats it by more than the gap, are only tested.** The proved parts of those two rules are below, and the gaps that the rules share come after them.
@@ -161,4 +165,4 @@ The rules rest on these, which are only tested:
 The anchor is strictly inside its polygon and outside the holes. That's checked against your own polygon, and it's proved that no answer skips the check. If the check failed, the call would panic. The inside test itself, and that the index agrees with it, are only tested.
 
 ## What's tested
-The geometry is tested against a model in exact arithmetic (tests/exact.tests), on tangled shapes, on lists of up to 12 polygons, among up to 40 holes, with holes that reach as far as 1e99, and at the ends of F64's range. For a turned box, the model's sines and cosines are right to 30 places, and rivals come from the level search of a turned copy of the shape. A refusal for having no inside is judged by a separate, slow search for one (tests/cells.tests). The center of area is tested against the same model. That a larger budget never gives a worse answer, how much worse it can be with the middle preferred, and that a hole clear of its outline's bounds changes nothing, are only tested too. test/large.stet checks known answers for 70,000 polygons, 70,000 holes and a million edges.
+The geometry is tested against a model in exact arithmetic (tests/exact.tests), on tangled shapes, on lists of up to 12 polygons, among up to 40 holes, with holes that reach as far as 1e99, and at the ends of F64's range. For a turned box, the model's sines and cosines are right to 30 places, and rivals come from the level search of a turned copy of the shape. A refusal for having no inside is judged by a separate, slow search for one (tests/cells.tests). The center of area is tested against the same model. That a larger budget never gives a worse answer, how much worse it can be with the middle preferred, and that a hole clear of its outline's bounds changes nothing, are only tested too. test/large.stet checks known answers for 70,000 polygons, 70,000 holes and a million edges. test/speed.stet checks that combs and rows cost about the same upright as level, and that a square under thousands of discs, tiles or strips is refused, or has its pocket found, within 5 s.

@@ -111,7 +111,7 @@ fn main() {
     () => deepest.largest_circle(shore, 1e-4, budget, prefer_middle: true),
   )
 
-  // Showing that there's no inside takes a scan between each pair of vertices.
+  // Showing that there's no inside takes a cut along every edge.
   measure("filled coast of 100k edges", [
     Polygon { outline: coast(50_000), holes: [coast(50_000)] },
   ])

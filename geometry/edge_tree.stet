@@ -211,6 +211,13 @@ fn EdgeTree.run_at(self, node: Size) -> Run? { @runs.get(node - @nodes.size / 2)
 // The bounds of the indexed rings, including any hole that sticks out of the outline.
 pub fn EdgeTree.bounds(self) -> Rect { @nodes[1] }
 
+// The rings that have edges in the index.
+pub fn EdgeTree.ring_numbers(self) -> List<Size> { [outline_ring] + @holes }
+
+pub fn EdgeTree.edges_of(self, ring: Size) -> [Edge] {
+  @edges[@rings[ring].first..@rings[ring].end]
+}
+
 pub fn EdgeTree.nearest(self, point: Point, figure: any Measure) -> Nearest {
   var best = Nearest { edge: @edges[0], distance: figure.distance_to_edge(point, @edges[0]) }
   @find_nearer(1, point, figure, edit best)
@@ -279,10 +286,12 @@ pub fn EdgeTree.contains(self, point: Point) -> Bool {
   }) and @locate(point, outline_ring) == :inside
 }
 
-// Casts a ray to the right, but only opens the chains whose bounds hold the point. One that's
+// Says where a point is, by one ring alone.
+//
+// It casts a ray to the right, but only opens the chains whose bounds hold the point. One that's
 // wholly to the right is crossed an odd number of times just when its ends are on opposite sides
 // of the ray. So the cost doesn't grow with how many edges the ray crosses.
-fn EdgeTree.locate(self, point: Point, number: Size) -> Place {
+pub fn EdgeTree.locate(self, point: Point, number: Size) -> Place {
   (ring, spot) = (@rings[number], Rect { low: point, high: point })
   var first = ring.first, leaf = @chains.size / 2 + ring.first_leaf, is_inside = false
   while first < ring.end {

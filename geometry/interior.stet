@@ -4,12 +4,23 @@
 // through the middle of the outline nearly always has one. If it doesn't, the polygon is cut into
 // bands at its vertices, and again wherever two edges cross. Each piece of such a band is a
 // trapezoid, so the line through the band's middle meets them all.
+//
+// A few bands are usually enough. But overlapping holes make so many that trying them all takes
+// minutes, so trapezoids.stet then takes over.
+
+part trapezoids
 
 import math
+import random
 import vectors { vec2 }
 import ./edge_tree { EdgeTree, outline_ring }
 import ./figure { negligible_length }
 import ./plane { Edge, Point, Rect }
+import ./polygon { Place }
+
+// How many crossings the bands may read before the trapezoids take over. It only affects the time,
+// and which point is found.
+const quick_crossings = 20_000
 
 // Where an edge meets the line that's being scanned.
 data Crossing { x: F64, ring: Size, edge: Edge }
@@ -29,8 +40,17 @@ pub fn find_point(tree: EdgeTree) -> Point? {
 
 fn find_point_in_bands(tree: EdgeTree) -> Point? {
   var bands = Heap.of(bands_between_vertices(tree), is_taller)
+  var crossings_read = 0, max_crossings = quick_crossings
   while bands.pop(is_taller) is some(band) {
+    if crossings_read > max_crossings {
+      if not has_inside_halfway(tree) { return find_point_in_trapezoids(tree) }
+
+      // An obstacle hid that inside. Such a polygon's answer mustn't change, as NOTES.md says.
+      max_crossings = Int.max_value()
+    }
+
     crossings = scan(tree, band.middle())
+    crossings_read += crossings.size
     if point_on_line(tree, crossings, band.middle()) is some(point) { return point }
 
     // If any edges cross within the band, then two that are neighbors on this line do.
@@ -100,9 +120,8 @@ inline fn x_at(edge: Edge, y: F64) -> F64 {
 
 // Returns the crossings of a level line, from left to right.
 fn scan(tree: EdgeTree, y: F64) -> List<Crossing> {
-  line = Rect { low: vec2(tree.bounds().low.x, y), high: vec2(tree.bounds().high.x, y) }
   var crossings = List<Crossing>()
-  tree.each_near(line, (ring, edge) => {
+  tree.each_near(line_across(tree, y), (ring, edge) => {
     if edge.spans_level(y) { crossings.push(Crossing { x: x_at(edge, y), ring, edge }) }
   })
 
@@ -110,18 +129,50 @@ fn scan(tree: EdgeTree, y: F64) -> List<Crossing> {
   crossings
 }
 
-fn point_on_line(tree: EdgeTree, crossings: [Crossing], y: F64) -> Point? {
-  var entered = Set<Size>(), widest = 0.0, middle: Point? = none
+fn line_across(tree: EdgeTree, y: F64) -> Rect {
+  Rect { low: vec2(tree.bounds().low.x, y), high: vec2(tree.bounds().high.x, y) }
+}
+
+// Calls visit with both ends of each stretch between two crossings that seems to be inside.
+fn each_stretch(crossings: [Crossing], visit: fn(F64, F64)) {
+  var entered = Set<Size>()
   for i in 1..crossings.size {
     (left, right) = (crossings[i - 1], crossings[i])
     if entered.has(left.ring) { _ = entered.swap_remove(left.ring) } else { entered.add(left.ring) }
-    if entered.size == 1 and entered.has(outline_ring) and right.x - left.x > widest {
-      widest = right.x - left.x
-      middle = vec2((left.x + right.x) / 2.0, y)
-    }
+    if entered.size == 1 and entered.has(outline_ring) { visit(left.x, right.x) }
   }
+}
+
+fn point_on_line(tree: EdgeTree, crossings: [Crossing], y: F64) -> Point? {
+  var widest = 0.0, middle: Point? = none
+  each_stretch(crossings, (left, right) => {
+    if right - left > widest {
+      widest = right - left
+      middle = vec2((left + right) / 2.0, y)
+    }
+  })
 
   // The crossings were rounded, and the line may run along an edge, so the exact test decides.
   point = try middle
   if tree.contains(point) { point } else { none }
+}
+
+// Tries every stretch of the middle line. A vertex on the line ends one, by counting as two
+// crossings.
+fn has_inside_halfway(tree: EdgeTree) -> Bool {
+  y = tree.outline_bounds.center().y
+  var crossings = scan(tree, y)
+  tree.each_near(line_across(tree, y), (ring, edge) => {
+    if edge.start.y == y {
+      crossings.grow_by(2, Crossing { x: edge.start.x, ring, edge })
+    }
+  })
+
+  crossings.sort_by(crossing => crossing.x)
+  var has_inside = false
+  each_stretch(crossings, (left, right) => {
+    has_inside = has_inside or (left < right and tree.contains(vec2((left + right) / 2.0, y)))
+  })
+
+  has_inside
 }

@@ -1,4 +1,4 @@
-import random
+import math { tau }
 import ./polygon { Polygon }
 import ../tests/cells
 import ../tests/exact
@@ -126,4 +126,87 @@ test "a point is found wherever there's room, however far the holes reach" (seed
       expect not (polygon.contains(point) and exact.circle_fits(polygon, point, 1e-12))
     }
   }
+}
+
+// Small polygons never get as far as the trapezoids, so these tests call them directly. They may
+// only find nothing if the model finds no room either.
+fn check_trapezoids(polygon: Polygon) {
+  if find_point_in_trapezoids(EdgeTree.new(polygon)) is some(point) {
+    expect exact.is_strictly_inside(polygon, point)
+  } else {
+    expect cells.roomy_point(polygon) is none
+  }
+}
+
+test "the trapezoids find a point in every tangle that has room, at any scale" (seed: u32) {
+  var rng = random.new(seed)
+  for _ in 0..10 {
+    (scale, offset) = if rng.chance(0.5) { (1.0, 0.0) } else { samples.any_placing(edit rng) }
+    polygon = if rng.chance(0.7) { samples.crowded(edit rng) } else { samples.tangle(edit rng) }
+    check_trapezoids(samples.moved(polygon, scale, offset))
+  }
+}
+
+test "the trapezoids find a point however far the holes reach, and among mixed scales" (seed: u32) {
+  var rng = random.new(seed)
+  scales = [1.0, 5e-324, 1e-160, 1e-150, 1e-17, 1e16, 1e99, -1.0, -1e99]
+  for _ in 0..5 {
+    check_trapezoids(samples.far_flung(edit rng))
+    palette = List.filled_by(3, _ => scales[rng.below(scales.size)])
+    check_trapezoids(samples.scrambled(edit rng, palette))
+  }
+}
+
+// A square of 1, under holes that each pass a spot at this distance. So the spot is all that's
+// left.
+fn pinhole(spot: Point, room: F64, edit rng: random.Rng) -> Polygon {
+  (count, phase) = (rng.between(4, 9), [0.0, 1e-15, 1e-8, rng.float()][rng.below(4)])
+  holes = List.filled_by(count, i => {
+    angle = phase + tau * F64(i) / F64(count)
+    rectangle(room, -2.0 - rng.float(), 2, 2.0 + rng.float())
+      .map(corner => spot + corner.rotate(vec2(angle.cos(), angle.sin())))
+  })
+
+  Polygon { outline: rectangle(0, 0, 1, 1), holes }
+}
+
+test "the trapezoids find a pocket that's only just wider than rounding" (seed: u32) {
+  var rng = random.new(seed)
+  spot = vec2(rng.float(), rng.float()) * 0.8 + 0.1
+  polygon = pinhole(spot, each(1e-3, 1e-12, 1.5e-15), edit rng)
+  point = find_point_in_trapezoids(EdgeTree.new(polygon))
+  expect point is some(found) and exact.is_strictly_inside(polygon, found)
+  expect find_point_in_trapezoids(EdgeTree.new(pinhole(spot, -1e-12, edit rng))) is none
+}
+
+test "the trapezoids find no point in a flat outline" {
+  outline = each(ring([(0, 1), (4, 1), (2, 1)]), ring([(1, 0), (1, 4), (1, 2)]))
+  polygon = Polygon { outline, holes: [ring([(0, 0), (3, 3), (2, 0)])] }
+  expect find_point_in_trapezoids(EdgeTree.new(polygon)) is none
+}
+
+// Slats cover all but the bottom of a square, and make more bands than are tried. The bottom's own
+// bands are the shortest.
+fn shuttered() -> Polygon {
+  slats = List.filled_by(200, i => rectangle(F64(i) - 1.0, 1, F64(i) + 1.0, 201.0 + 2.0 * F64(i)))
+  Polygon { outline: rectangle(0, 0, 199, 200), holes: slats }
+}
+
+test "a point is found once the bands have given up, and a stray hole doesn't move it" {
+  expect finds_inside(shuttered())
+  expect point_in(shuttered()) == find_point_in_trapezoids(EdgeTree.new(shuttered()))
+  var littered = shuttered()
+  littered.holes.insert(each(0, 100, 200), ring([(-9, -9)]))
+  expect point_in(littered) == point_in(shuttered())
+}
+
+// The wing is halfway up, and its middle is taken by a point or a level seam.
+test "a polygon with an inside halfway up keeps the bands' point, however long they take" {
+  wing = ring([(199, 99), (211, 99), (211, 100.5), (199, 100.5)])
+  var polygon = shuttered()
+  polygon.outline = polygon.outline[..2] + wing + polygon.outline[2..]
+  polygon.holes.push(each(ring([(205.5, 100)]), ring([(201, 100), (210, 100)])))
+  tree = EdgeTree.new(polygon)
+  expect find_point(tree) == vec2(205.5, 99.5)
+  expect find_point(tree) != find_point_in_trapezoids(tree)
 }
