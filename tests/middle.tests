@@ -104,6 +104,17 @@ test "the middle is tried when another polygon's rounding has ended the search" 
   expect is_at(spot.anchor, 12, 9) and spot.ending == :out_of_precision
 }
 
+test "a parcel with one corner a little off still gets its label in the middle" {
+  shape = [Polygon { outline: ring([(0, 0), (80, 60), (74.05, 68), (-6, 8)]) }]
+  spot = largest_turned_box(shape, 3, 1, -90, 90, 0.1, 1_000_000, prefer_middle: true)
+  expect spot.anchor.x.is_near(36.99227, 5e-6) and spot.anchor.y.is_near(33.98525, 5e-6)
+  expect spot.clearance.is_near(14.92858, 5e-6) and spot.gap.is_near(0.11045, 5e-6)
+  expect spot.angle == 36.9140625 and spot.squares_examined == 680
+
+  found = largest_turned_box(shape, 3, 1, -90, 90, 0.1, 1_000_000)
+  expect found.angle == spot.angle and found.squares_examined == spot.squares_examined
+}
+
 // The search finishes with a gap of 0.36, and the middle would add 0.3 to that.
 test "a move never leaves a finished search with a gap beyond the tolerance" {
   shape = [Polygon { ..parcel(), holes: [ring([(34.18, 37.76)])] }]
