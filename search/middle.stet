@@ -30,9 +30,7 @@ pub fn prefer(
   // Nothing else holds the anchor back.
   claim if region.candidate_at(middle, old found.best.angle) returns some(best) {
     if best.clearance >= old found.best.clearance - tolerance
-        and (best.angle == region.range.home() or best.clearance > (old found).home.ceiling())
-        and (max(old found.ceiling, best.clearance) - best.clearance <= tolerance
-          or budget - old found.squares_examined < 4) {
+        and (best.angle == region.range.home() or best.clearance > (old found).home.ceiling()) {
       identical(result.best, best)
     }
   }

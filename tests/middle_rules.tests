@@ -111,13 +111,9 @@ fn Call.check_choice(self, budget: Int) {
     return
   }
 
-  // To stay, the middle has to be too small for the ticket, for the ending or for its tilt.
+  // To stay, the middle has to be too small for the tolerance or for its tilt.
   middle = exact.centroid(@shape[found.polygon].outline) else return
   var needed = max(found.clearance - @tolerance, 0.0)
-  if budget - found.squares_examined >= 4 {
-    needed = max(needed, found.clearance + found.gap - @tolerance)
-  }
-
   if off.angle != @home() { needed = max(needed, found.clearance) }
   expect (found.anchor - middle).length() <= margin or not @fits(off, middle, needed + margin)
 }
