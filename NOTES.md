@@ -1,21 +1,20 @@
 # Notes
 
 ## Open questions about the spec
-- **May the middle break rule 4, 7 or 8?** Its ticket moves the anchor whenever that costs no more than the tolerance, and names none of those rules. So they win, and the anchor stays in two more cases. One is when the move would widen the gap past the tolerance, though budget is left and the gap is more than rounding, since no ending would then be true. The other is when a turned label would no longer be known to beat every label at the home angle. No true rectangle was held back among 2,000. But with each corner off by up to the tolerance, the first case held back a third of turned 3:1 labels and two thirds of 8:1 ones. To move those too, there would have to be a fourth ending, or a finished gap of up to twice the tolerance.
-- **May a larger budget lose more than the tolerance, with the middle preferred?** The ticket accepts the tolerance at most, but also tries only the polygon and the angle that won. A short search may get a roomy middle, and a slightly longer one another polygon or angle that's worse. In tests/middle.tests, a budget of 0 gets 3.33 and one of 4 gets 2.93, at a tolerance of 0.1. The program tries just what the ticket says. So the limit holds if the larger budget's answer is `:within_tolerance`, or has the same polygon and angle, and may not otherwise.
 - **May a polygon get another answer if an obstacle hides its inside halfway up?** The first point is looked for at the middle of the widest stretch of inside that's halfway between the lowest and highest points. If a point or a level edge is just there, other levels are tried in turn, which can take minutes under thousands of overlapping holes. The quick way would find another point, and only a polygon with no inside halfway up is allowed another answer. So this one keeps its answer, and its time. To allow it, delete `has_inside_halfway` in geometry/interior.stet.
 
 ## Rules that must always hold
 1. My anchor is strictly inside a polygon and outside all of its holes, however small the budget.
 2. The circle or box that I'm told about really fits there, at the width, height and angle that I'm given, and that angle is in my range.
 3. No other spot, in any of my polygons and at any angle that I allow, beats mine by more than the gap that I'm told.
-4. A square is discarded only when it can't beat the best by more than the tolerance. So a search that says it finished has a gap within the tolerance.
+4. A square is discarded only when it can't beat the best by more than the tolerance. So an answer that ends `:within_tolerance` has a gap within the tolerance.
 5. No more squares are examined than my budget allows. One budget covers the whole call, and each look at a square, for one angle or a span of angles, counts as one.
 6. A shape that has room inside gets an answer, however small the room and the budget, down to the limits on rounding below. Bad input gets a refusal that says why.
 7. A search blames precision only when its gap is down to rounding, and then it stops spending my budget.
 8. My label leaves the home angle, which is the allowed angle nearest to 0, only if that makes it larger than it could be anywhere at the home angle. That holds however the search ends.
 9. Unless I ask for the middle, every answer is exactly what the search found.
 10. Asking for the middle costs me no more clearance than the tolerance, and never changes the polygon, the angle or the count of squares.
+11. The gap and the ending are true of the spot that I'm given, and I only get `:widened_by_move` when my anchor has moved to the middle.
 
 ## Other rules
 - A box turns only in `largest_turned_box`. Its range of angles is refused unless -90 ≤ least ≤ greatest ≤ 90.
@@ -32,6 +31,6 @@
 - Bad proportions are blamed before a bad range, and a bad range before anything else.
 - Each split examines four squares, which are quarters of a square or of its span of angles, so up to three of the budget go unused. A polygon's first square costs nothing, since its bound comes from the polygon's width and height.
 - The same call always gives the same answer. Unless the middle is preferred, a larger budget never gives a worse one, and among spots that tie, the first one found is kept.
-- With `prefer_middle`, the same figure is tried at the same angle at the middle of the polygon that won, however the search ended and at no cost to the budget. The anchor moves there if the clearance is at least the found one less the tolerance, and rules 1, 4, 7 and 8 allow it. Otherwise the answer is as with the option off.
+- With `prefer_middle`, the same figure is tried at the same angle at the middle of the polygon that won, however the search ended and at no cost to the budget. The anchor moves there if the clearance is at least the found one less the tolerance, and rules 1 and 8 allow it. Otherwise the answer is as with the option off.
 - A polygon's middle is its outline's center of area, by signed areas. Holes don't shift it. There's none if the signed area is no more than moving each coordinate by 2.2e-16 of itself could account for.
-- After a move, the gap is measured from the middle's clearance, and the ending is the first that's true of that gap: `:within_tolerance`, `:out_of_precision` or `:out_of_budget`. So it may differ from the search's.
+- After a move, the gap is measured from the middle's clearance, and the ending is the first that's true of that gap: `:within_tolerance`, `:out_of_precision` or `:out_of_budget`. If none is, it's `:widened_by_move`. So it may differ from the search's, and a finished search with fewer than four squares to spare may end `:out_of_budget`.

@@ -33,7 +33,7 @@ A shape is a list of polygons, and the answer is the best spot in any one of the
 | `width`, `height` | The size of the box, or the circle's diameter |
 | `gap` | No other spot's clearance is larger by more than this |
 | `squares_examined` | How much of the budget was used |
-| `ending` | `:within_tolerance`, `:out_of_budget`, or `:out_of_precision` if the tolerance is finer than an F64 can resolve |
+| `ending` | `:within_tolerance`, `:out_of_budget`, `:out_of_precision` if the tolerance is finer than an F64 can resolve, or `:widened_by_move` if you prefer the middle (see below) |
 
 Even a budget of 0 gets an anchor inside. A call fails with a `Problem` if the shape has no inside, a setting is negative or NaN, a box's side isn't positive and finite, or a coordinate or the box's ratio is beyond 1e100.
 
@@ -97,8 +97,9 @@ The search runs as usual. However it ends, the same figure is then tried at the 
 Otherwise you get the same answer as with the option off. You also get that if:
 
 - **There's no middle inside.** It may be outside, on an edge or in a hole. An outline whose signed area is 0 or lost in rounding, such as a bow tie, has none.
-- **No ending would be true.** What the move costs is added to the gap. If that takes the gap past the tolerance, the anchor only moves if the budget is spent or the gap is only rounding. A rectangle's middle costs nothing, but this often holds back a parcel that's only roughly one.
 - **A turned label wouldn't earn its tilt.** At the middle, it still has to beat the search's bound on every label at the home angle.
+
+What the move costs is added to the gap, which can take it past the tolerance. If the budget isn't spent and the gap is more than rounding, the ending is then `:widened_by_move`: the search finished, and the move widened the gap. That's common for a parcel that's only roughly a rectangle.
 
 With the option on, a larger budget may give a smaller clearance. It's smaller by the tolerance at most, if its answer is `:within_tolerance` or has the same polygon and angle. Otherwise it can be by more, since only the winner's middle is tried.
 
@@ -148,7 +149,7 @@ The proofs cover how the search keeps its books, and not its geometry. So **that
 - **A square is discarded** only when its bound beats the best spot found by no more than the tolerance.
 - **The size that you draw** is in your proportions, and its diameter or longer side is twice the clearance. That clearance was measured at your anchor and angle, with your figure, in an index of that polygon's edges. The index has every edge and no others, except that it leaves out holes that lie clear of the outline's bounds.
 - **The angle** is in your range. A label only leaves the home angle if it beats the bounds for every spot at that angle.
-- **The ending** is `:within_tolerance` exactly when the gap is within the tolerance. It's `:out_of_budget` only when fewer than four squares are left. It's `:out_of_precision` only when the gap is down to one polygon's *resolution*, which is the search's estimate of its rounding. That polygon needn't be the anchor's.
+- **The ending** is `:within_tolerance` exactly when the gap is within the tolerance. It's `:out_of_budget` only when fewer than four squares are left. It's `:out_of_precision` only when the gap is down to one polygon's *resolution*, which is the search's estimate of its rounding. That polygon needn't be the anchor's. It's `:widened_by_move` only when you asked for the middle and are given it, the search didn't run out of budget, the gap is wider than the search's, and four or more squares are left.
 - **Splitting stops** once the gap is within the resolution of the polygon that's being measured. That resolution is never finer than the spacing of F64s there. This is proved if the largest coordinate of the polygon's first square is from 1e-20 to 1e25, and tested otherwise.
 - **The middle.** With the option off, you're told just what the search found. With it on, you get that or the middle of the same polygon, with the same angle and count of squares, and you lose no more clearance than the tolerance. The other rules hold either way. That the middle is the center of area, and that it's taken whenever it should be, are only tested.
 - **Refusals.** Bad settings, proportions, angles and coordinates are always refused, and are only blamed when they're bad. If a point is blamed, it's a bad one. Any other shape is refused only if the first scan finds no point inside any of its polygons.

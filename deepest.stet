@@ -20,7 +20,8 @@ pub type Point = plane.Point
 // It has an `outline` and a list of `holes`, each of which is a list of points.
 pub type Polygon = polygons.Polygon
 
-// It's `within_tolerance`, `out_of_budget` or `out_of_precision`.
+// It's `within_tolerance`, `out_of_budget` or `out_of_precision`. With `prefer_middle` it can also
+// be `widened_by_move`: the search finished, and the move to the middle then widened the gap.
 pub type Ending = search.Ending
 
 pub data Spot {
@@ -89,7 +90,7 @@ Problem is Shown {
 // Finds the largest circle that fits in any one of the shape's polygons, to within `tolerance` of
 // its radius. It examines at most `budget` squares, and returns the best spot so far if that's too
 // few. With `prefer_middle`, the anchor then moves to its outline's center of area, if that costs
-// no more clearance than the tolerance and the rest of the answer can still be true there.
+// no more clearance than the tolerance.
 pub fn largest_circle(
   shape: [Polygon],
   tolerance: F64,
@@ -247,6 +248,7 @@ spec fn keeps_promises(spot: Spot, shape: [Polygon], tolerance: F64, budget: Int
     and spot.squares_examined <= budget
     and (spot.ending == :within_tolerance) == (spot.gap <= tolerance)
     and (spot.ending != :out_of_budget or budget - spot.squares_examined < 4)
+    and (spot.ending != :widened_by_move or budget - spot.squares_examined >= 4)
 }
 
 // The caller is told just what the search found.
@@ -259,7 +261,8 @@ spec fn reports(spot: Spot, outcome: search.Outcome) -> Bool {
 }
 
 // The caller is told what the search found, or asked for the middle and is given it. Its gap then
-// reaches up to the same ceiling as the search's.
+// reaches up to the same ceiling as the search's. Only a move that widens a finished search's gap
+// gets the ending that says so.
 spec fn follows(
   spot: Spot,
   found: search.Outcome,
@@ -269,10 +272,12 @@ spec fn follows(
 ) -> Bool {
   spot.polygon == found.best.polygon
     and spot.squares_examined == found.squares_examined
-    and (reports(spot, found)
+    and ((reports(spot, found) and spot.ending != :widened_by_move)
       or (prefer_middle
         and spot.clearance >= found.best.clearance - tolerance
         and identical(spot.gap, max(found.ceiling, spot.clearance) - spot.clearance)
+        and (spot.ending != :widened_by_move
+          or (found.ending != :out_of_budget and spot.gap > found.gap))
         and is_at_middle(spot, shape)))
 }
 

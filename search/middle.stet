@@ -6,7 +6,7 @@ import ./region { Region }
 import ./search { Ending, Outcome }
 
 // `region` is the one that won. The outcome is returned as it is, unless the middle is within the
-// tolerance of it and everything that an answer promises would still be true there.
+// tolerance of it and a turned box would still earn its tilt there.
 pub fn prefer(
   take found: Outcome,
   region: Region,
@@ -27,6 +27,11 @@ pub fn prefer(
     or result.gap <= old found.resolution
     or result.gap <= region.resolution()
 
+  // The move only takes the blame for a gap that's more than rounding.
+  claim identical(result, old found)
+    or result.ending != :widened_by_move
+    or not (result.gap <= old found.resolution or result.gap <= region.resolution())
+
   // Nothing else holds the anchor back.
   claim if region.candidate_at(middle, old found.best.angle) returns some(best) {
     if best.clearance >= old found.best.clearance - tolerance
@@ -42,8 +47,8 @@ pub fn prefer(
   if best.angle != region.range.home() and best.clearance <= found.home.ceiling() { return found }
 
   gap = max(found.ceiling, best.clearance) - best.clearance
-  resolution = max(found.resolution, region.resolution())
-  ending = ending_for(gap, tolerance, resolution, budget - found.squares_examined) else return found
+  is_rounding = gap <= found.resolution or gap <= region.resolution()
+  ending = ending_for(gap, tolerance, is_rounding, budget - found.squares_examined)
   Outcome { ..found, best, gap, ending }
 }
 
@@ -64,13 +69,13 @@ pub spec fn is_fair_move(
     and identical(moved.gap, max(found.ceiling, moved.best.clearance) - moved.best.clearance)
     and (moved.ending == :within_tolerance) == (moved.gap <= tolerance)
     and (moved.ending != :out_of_budget or budget - moved.squares_examined < 4)
+    and (moved.ending != :widened_by_move or budget - moved.squares_examined >= 4)
     and (moved.best.angle == range.home() or moved.best.clearance > found.home.ceiling())
 }
 
-// The search's gap and the cost of moving add up, to as much as twice the tolerance. Returns none
-// if no ending is true of the sum, because a search with that gap would have gone on.
-fn ending_for(gap: F64, tolerance: F64, resolution: F64, squares_left: Int) -> Ending? {
+// The search's gap and the cost of moving add up, so a search with this gap might have gone on.
+fn ending_for(gap: F64, tolerance: F64, is_rounding: Bool, squares_left: Int) -> Ending {
   if gap <= tolerance { return :within_tolerance }
-  if gap <= resolution { return :out_of_precision }
-  if squares_left < 4 { :out_of_budget } else { none }
+  if is_rounding { return :out_of_precision }
+  if squares_left < 4 { :out_of_budget } else { :widened_by_move }
 }

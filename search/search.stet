@@ -8,7 +8,7 @@ import ../geometry/angles { Angles }
 import ./frontier { Frontier, Place, Square }
 import ./region { Candidate, Ceiling, Region }
 
-// Why a search stopped.
+// Why a search stopped, or why its gap is wider than when it did.
 pub type Ending =
   // No other spot is better by more than the tolerance.
   | within_tolerance
@@ -16,6 +16,9 @@ pub type Ending =
   | out_of_budget
   // The tolerance is finer than F64s can resolve for this shape, and the gap is down to rounding.
   | out_of_precision
+  // The search finished, but moving to the middle then widened the gap, so that none of the other
+  // endings is true. The gap is the search's, plus what the move cost.
+  | widened_by_move
 
 pub data Outcome {
   best: Candidate,
@@ -40,6 +43,7 @@ pub fn run(regions: [Region], range: Angles, tolerance: F64, budget: Int) -> Out
   claim if result.ending == :out_of_budget { budget - result.squares_examined < 4 }
   claim (result.ending == :within_tolerance) == (result.gap <= tolerance)
   claim result.gap >= 0.0
+  claim result.ending != :widened_by_move
 
   // The best spot was measured where it is.
   claim any region in regions { region.vouches_for(result.best) }
@@ -61,7 +65,7 @@ pub fn run(regions: [Region], range: Angles, tolerance: F64, budget: Int) -> Out
   }
 
   claim if result.ending == :out_of_precision {
-    any region in regions { result.gap <= region.resolution() }
+    result.gap <= result.resolution and any region in regions { result.gap <= region.resolution() }
   }
 
   // The gap speaks for every point of every region, and is measured from the spot that's returned.

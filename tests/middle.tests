@@ -1,6 +1,6 @@
 // Tests of preferring the middle, as a user calls it.
 
-import deepest { Point, Polygon, Spot, largest_box, largest_circle, largest_turned_box }
+import deepest { Ending, Point, Polygon, Spot, largest_box, largest_circle, largest_turned_box }
 import vectors { vec2 }
 import ./samples { rectangle, ring }
 
@@ -110,38 +110,37 @@ test "a parcel with one corner a little off still gets its label in the middle" 
   expect spot.anchor.x.is_near(36.99227, 5e-6) and spot.anchor.y.is_near(33.98525, 5e-6)
   expect spot.clearance.is_near(14.92858, 5e-6) and spot.gap.is_near(0.11045, 5e-6)
   expect spot.angle == 36.9140625 and spot.squares_examined == 680
+  expect spot.ending == :widened_by_move
 
   found = largest_turned_box(shape, 3, 1, -90, 90, 0.1, 1_000_000)
   expect found.angle == spot.angle and found.squares_examined == spot.squares_examined
 }
 
 // The search finishes with a gap of 0.36, and the middle would add 0.3 to that.
-test "a move never leaves a finished search with a gap beyond the tolerance" {
+test "a move that widens the gap beyond the tolerance says so, unless the budget is spent" {
   shape = [Polygon { ..parcel(), holes: [ring([(34.18, 37.76)])] }]
-  expect stays(shape, 0.5)
-
-  spent = largest_circle(shape, 0.5, 1_000_000).squares_examined
-  expect stays(shape, 0.5, spent + 4)
-  spot = centered(shape, 0.5, spent + 3)
-  expect is_at(spot.anchor, 37, 34) and spot.gap > 0.5 and spot.ending == :out_of_budget
+  found = largest_circle(shape, 0.5, 1_000_000)
+  (spare, ending) =
+    each((1_000_000, Ending.widened_by_move), (4, :widened_by_move), (3, :out_of_budget))
+  spot = centered(shape, 0.5, found.squares_examined + spare)
+  expect is_at(spot.anchor, 37, 34) and spot.gap > 0.5 and spot.ending == ending
+  expect spot.gap.is_near(found.gap + 0.3, 1e-6)
 }
 
-// The parcel's middle holds a turned box of 12, and the strip a level one of 12.75. No budget is
-// left over, so the wider gap isn't what holds the label back.
+// The parcel's middle holds a turned box of 12, and the strip a level one of 12.75.
 test "a turned label doesn't move to where a level one would beat it" {
   pinned = Polygon { ..parcel(), holes: [ring([(34.6, 37.2)])] }
   shape = [pinned, Polygon { outline: rectangle(100, 0, 200, 8.5) }]
   found = largest_turned_box(shape, 3, 1, -90, 90, 2, 1_000_000)
   expect found.angle != 0.0 and 12.75 < found.clearance < 13.9
-  spent = found.squares_examined
-  expect largest_turned_box(shape, 3, 1, -90, 90, 2, spent, prefer_middle: true) == found
+  budget = each(found.squares_examined, 1_000_000)
+  expect largest_turned_box(shape, 3, 1, -90, 90, 2, budget, prefer_middle: true) == found
 
   fixed = largest_turned_box(shape[..1], 3, 1, found.angle, found.angle, 9, 0, prefer_middle: true)
   expect is_at(fixed.anchor, 37, 34) and fixed.clearance.is_near(12, 0.01)
 }
 
-// This is NOTES.md's second open question. Only the winner's middle may be tried, and four squares
-// are enough to change the winner.
+// Only the winner's middle may be tried, and four squares are enough to change the winner.
 test "a larger budget that changes the polygon can lose more than the tolerance" {
   shape = [
     Polygon { outline: ring([(30, 15), (20, 40), (20, 10)]) },

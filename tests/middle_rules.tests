@@ -77,13 +77,18 @@ fn Call.check(self, budget: Int) -> (Answer, Answer)? {
   expect spot.gap >= 0.0 and (spot.clearance + spot.gap).is_near(ceiling, 1e-15 * ceiling)
   expect (spot.gap <= @tolerance) == (spot.ending == :within_tolerance)
   expect spot.ending != :out_of_budget or budget - spot.squares_examined < 4
+  expect found.ending != :widened_by_move
+  if spot.ending == :widened_by_move {
+    expect spot.anchor != found.anchor and spot.gap > found.gap
+    expect found.ending != :out_of_budget and budget - spot.squares_examined >= 4
+  }
 
   if on.angle != @home() {
     at_home = Call { ..self, range: Angles.only(@home()), tolerance: 0 }.run(400, false)
     expect spot.clearance > at_home.spot.clearance
   }
 
-  // NOTES.md says why a larger budget may lose more than this otherwise.
+  // README.md says why a larger budget may lose more than this otherwise.
   longer = @run(budget + 200, true)
   is_alike = longer.spot.polygon == spot.polygon and longer.angle == on.angle
   if is_alike or longer.spot.ending == :within_tolerance {
