@@ -116,6 +116,20 @@ test "a parcel with one corner a little off still gets its label in the middle" 
   expect found.angle == spot.angle and found.squares_examined == spot.squares_examined
 }
 
+test "a rectangle's circle and box go to its middle, even at a tolerance of 0" {
+  circle = centered([parcel()], 0)
+  expect (circle.anchor - vec2(37.0, 34.0)).length() <= 1e-9 and circle.clearance.is_near(5, 1e-9)
+  box = largest_box([parcel()], 8, 1, 0, 1_000_000, prefer_middle: true)
+  expect (box.anchor - vec2(37.0, 34.0)).length() <= 1e-9
+  expect box.clearance.is_near(50.0 / 7.0, 1e-9)
+}
+
+test "a loss of a millionth is more than rounding" {
+  shape = [Polygon { ..parcel(), holes: [ring([(34.0000006, 37.9999992)])] }]
+  expect centered(shape).clearance.is_near(4.999999, 1e-9)
+  expect stays(shape, 0)
+}
+
 // The search finishes with a gap of 0.36, and the middle would add 0.3 to that.
 test "a move that widens the gap beyond the tolerance says so, unless the budget is spent" {
   shape = [Polygon { ..parcel(), holes: [ring([(34.18, 37.76)])] }]
