@@ -34,7 +34,7 @@ pub fn prefer(
 
   // Nothing else holds the anchor back.
   claim if region.candidate_at(middle, old found.best.angle) returns some(best) {
-    if best.clearance >= old found.best.clearance - tolerance
+    if best.clearance >= old found.best.clearance - (tolerance + region.resolution())
         and (best.angle == region.range.home() or best.clearance > (old found).home.ceiling()) {
       identical(result.best, best)
     }

@@ -155,6 +155,20 @@ test "a rectangular parcel's label goes to its middle" (seed: u32) {
   expect spot.ending == :within_tolerance
 }
 
+// Its middle is as good as any spot, at every angle, so only rounding could seem to cost anything.
+test "a rectangle's label goes to its middle at any tolerance, budget and place" (
+  seed: u32,
+  budget: u8,
+) {
+  var rng = random.new(seed)
+  (scale, offset) = [(1.0, 0.0), (1.0, 5400000.1), (1e-100, 0.0), (1e80, -3e85)][rng.below(4)]
+  polygon = samples.moved(parcel(0, edit rng), scale, offset)
+  tolerance = scale * [0.0, 1e-12, 1e-9, 1e-6][rng.below(4)]
+  spot = any_call([polygon], tolerance, edit rng).run(16 * Int(budget), true).spot
+  middle = (polygon.outline[0] + polygon.outline[2]) / 2.0
+  expect (spot.anchor - middle).length() <= scale * margin
+}
+
 test "the rules for the middle hold at the ends of F64's range and precision" (
   seed: u32,
   budget: u8,
