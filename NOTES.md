@@ -13,7 +13,7 @@
 7. A search blames precision only when its gap is down to rounding, and then it stops spending my budget.
 8. My label leaves the home angle, which is the allowed angle nearest to 0, only if that makes it larger than it could be anywhere at the home angle. That holds however the search ends.
 9. Unless I ask for the middle, every answer is exactly what the search found.
-10. Asking for the middle costs me no more clearance than the tolerance, and never changes the polygon, the angle or the count of squares.
+10. Asking for the middle costs me no more clearance than the tolerance plus the resolution of the polygon that won, and never changes the polygon, the angle or the count of squares.
 11. The gap and the ending are true of the spot that I'm given, and I only get `:widened_by_move` when my anchor has moved to the middle.
 
 ## Other rules
@@ -31,6 +31,6 @@
 - Bad proportions are blamed before a bad range, and a bad range before anything else.
 - Each split examines four squares, which are quarters of a square or of its span of angles, so up to three of the budget go unused. A polygon's first square costs nothing, since its bound comes from the polygon's width and height.
 - The same call always gives the same answer. Unless the middle is preferred, a larger budget never gives a worse one, and among spots that tie, the first one found is kept.
-- With `prefer_middle`, the same figure is tried at the same angle at the middle of the polygon that won, however the search ended and at no cost to the budget. The anchor moves there if the clearance is at least the found one less the tolerance, and rules 1 and 8 allow it. Otherwise the answer is as with the option off.
+- With `prefer_middle`, the same figure is tried at the same angle at the middle of the polygon that won, however the search ended and at no cost to the budget. The anchor moves there if the clearance is at least the found one less the tolerance and that polygon's resolution, and rules 1 and 8 allow it. Otherwise the answer is as with the option off.
 - A polygon's middle is its outline's center of area, by signed areas. Holes don't shift it. There's none if the signed area is no more than moving each coordinate by 2.2e-16 of itself could account for.
 - After a move, the gap is measured from the middle's clearance, and the ending is the first that's true of that gap: `:within_tolerance`, `:out_of_precision` or `:out_of_budget`. If none is, it's `:widened_by_move`. So it may differ from the search's, and a finished search with fewer than four squares to spare may end `:out_of_budget`.

@@ -92,7 +92,7 @@ fn main() {
 }
 ```
 
-The search runs as usual. However it ends, the same figure is then tried at the same angle, at the middle of the polygon that won. That's the center of area of its outline, which holes don't shift. If the clearance there is at least the found one less the tolerance, the anchor moves, and the size, corners, gap and ending describe the new spot. The polygon, the angle and the count of squares never change.
+The search runs as usual. However it ends, the same figure is then tried at the same angle, at the middle of the polygon that won. That's the center of area of its outline, which holes don't shift. The move may cost the tolerance plus that polygon's *resolution*, and no more. The resolution is the search's estimate of its rounding, so a rectangle gets its middle even at a tolerance of 0. For a circle it's about 2e-14 of the polygon's size plus 7e-16 of its largest coordinate, and NOTES.md gives it for a box. If the anchor moves, the size, corners, gap and ending describe the new spot. The polygon, the angle and the count of squares never change.
 
 Otherwise you get the same answer as with the option off. You also get that if:
 
@@ -101,7 +101,7 @@ Otherwise you get the same answer as with the option off. You also get that if:
 
 What the move costs is added to the gap, which can take it past the tolerance. If the budget isn't spent and the gap is more than rounding, the ending is then `:widened_by_move`: the search finished, and the move widened the gap. That's common for a parcel that's only roughly a rectangle.
 
-With the option on, a larger budget may give a smaller clearance. It's smaller by the tolerance at most, if its answer is `:within_tolerance` or has the same polygon and angle. Otherwise it can be by more, since only the winner's middle is tried.
+With the option on, a larger budget may give a smaller clearance. It's smaller by at most the tolerance plus that same rounding, if its answer is `:within_tolerance` or has the same polygon and angle. Otherwise it can be by more, since only the winner's middle is tried.
 
 ## Limits
 These hold for all three calls. The gap and the ending stay true in each case.
@@ -149,9 +149,9 @@ The proofs cover how the search keeps its books, and not its geometry. So **that
 - **A square is discarded** only when its bound beats the best spot found by no more than the tolerance.
 - **The size that you draw** is in your proportions, and its diameter or longer side is twice the clearance. That clearance was measured at your anchor and angle, with your figure, in an index of that polygon's edges. The index has every edge and no others, except that it leaves out holes that lie clear of the outline's bounds.
 - **The angle** is in your range. A label only leaves the home angle if it beats the bounds for every spot at that angle.
-- **The ending** is `:within_tolerance` exactly when the gap is within the tolerance. It's `:out_of_budget` only when fewer than four squares are left. It's `:out_of_precision` only when the gap is down to one polygon's *resolution*, which is the search's estimate of its rounding. That polygon needn't be the anchor's. It's `:widened_by_move` only when you asked for the middle and are given it, the search didn't run out of budget, the gap is wider than the search's, and four or more squares are left.
+- **The ending** is `:within_tolerance` exactly when the gap is within the tolerance. It's `:out_of_budget` only when fewer than four squares are left. It's `:out_of_precision` only when the gap is down to one polygon's resolution. That polygon needn't be the anchor's. It's `:widened_by_move` only when you asked for the middle and are given it, the search didn't run out of budget, the gap is wider than the search's, and four or more squares are left.
 - **Splitting stops** once the gap is within the resolution of the polygon that's being measured. That resolution is never finer than the spacing of F64s there. This is proved if the largest coordinate of the polygon's first square is from 1e-20 to 1e25, and tested otherwise.
-- **The middle.** With the option off, you're told just what the search found. With it on, you get that or the middle of the same polygon, with the same angle and count of squares, and you lose no more clearance than the tolerance. The other rules hold either way. That the middle is the center of area, and that it's taken whenever it should be, are only tested.
+- **The middle.** With the option off, you're told just what the search found. With it on, you get that or the middle of the same polygon, with the same angle and count of squares, and you lose no more clearance than the tolerance plus that polygon's resolution. The other rules hold either way. That the middle is the center of area, and that it's taken whenever it should be, are only tested.
 - **Refusals.** Bad settings, proportions, angles and coordinates are always refused, and are only blamed when they're bad. If a point is blamed, it's a bad one. Any other shape is refused only if the first scan finds no point inside any of its polygons.
 
 The rules rest on these, which are only tested:

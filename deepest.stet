@@ -90,7 +90,7 @@ Problem is Shown {
 // Finds the largest circle that fits in any one of the shape's polygons, to within `tolerance` of
 // its radius. It examines at most `budget` squares, and returns the best spot so far if that's too
 // few. With `prefer_middle`, the anchor then moves to its outline's center of area, if that costs
-// no more clearance than the tolerance.
+// no more clearance than the tolerance plus that polygon's rounding.
 pub fn largest_circle(
   shape: [Polygon],
   tolerance: F64,
@@ -100,7 +100,9 @@ pub fn largest_circle(
   claim if succeeds { keeps_promises(result, shape, tolerance, budget) }
   claim if succeeds { Region.examine.calls.size == result.squares_examined }
   claim if succeeds {
-    any search.run returned found { follows(result, found, shape, tolerance, prefer_middle) }
+    any search.run(regions, _, _, _) returned found {
+      follows(result, found, regions, shape, tolerance, prefer_middle)
+    }
   }
 
   claim if succeeds {
@@ -131,7 +133,9 @@ pub fn largest_box(
   claim if succeeds { keeps_promises(result, shape, tolerance, budget) }
   claim if succeeds { Region.examine.calls.size == result.squares_examined }
   claim if succeeds {
-    any search.run returned found { follows(result, found, shape, tolerance, prefer_middle) }
+    any search.run(regions, _, _, _) returned found {
+      follows(result, found, regions, shape, tolerance, prefer_middle)
+    }
   }
 
   claim if succeeds {
@@ -165,8 +169,8 @@ pub fn largest_turned_box(
   claim if succeeds { Region.examine.calls.size == result.squares_examined }
   claim if succeeds { least_angle <= result.angle <= greatest_angle }
   claim if succeeds {
-    any search.run returned found {
-      follows(spot_of(result), found, shape, tolerance, prefer_middle)
+    any search.run(regions, _, _, _) returned found {
+      follows(spot_of(result), found, regions, shape, tolerance, prefer_middle)
         and identical(result.angle, found.best.angle)
     }
   }
@@ -266,6 +270,7 @@ spec fn reports(spot: Spot, outcome: search.Outcome) -> Bool {
 spec fn follows(
   spot: Spot,
   found: search.Outcome,
+  regions: [Region],
   shape: [Polygon],
   tolerance: F64,
   prefer_middle: Bool,
@@ -274,7 +279,10 @@ spec fn follows(
     and spot.squares_examined == found.squares_examined
     and ((reports(spot, found) and spot.ending != :widened_by_move)
       or (prefer_middle
-        and spot.clearance >= found.best.clearance - tolerance
+        and (any region in regions {
+          region.polygon == spot.polygon
+            and spot.clearance >= found.best.clearance - (tolerance + region.resolution())
+        })
         and identical(spot.gap, max(found.ceiling, spot.clearance) - spot.clearance)
         and (spot.ending != :widened_by_move
           or (found.ending != :out_of_budget and spot.gap > found.gap))
@@ -349,8 +357,8 @@ fn find_spot(
   claim never fails :bad_proportions
   claim if succeeds { Region.examine.calls.size == result.spot.squares_examined }
   claim if succeeds {
-    any search.run returned found {
-      follows(result.spot, found, shape, tolerance, prefer_middle)
+    any search.run(regions, _, _, _) returned found {
+      follows(result.spot, found, regions, shape, tolerance, prefer_middle)
         and identical(result.angle, found.best.angle)
         and (result.angle == range.home() or result.spot.clearance > found.home.ceiling())
     }

@@ -1,12 +1,11 @@
 // Moves a search's answer to the middle of its polygon, when that's about as good.
 
-import ../geometry/angles { Angles }
 import ../geometry/plane { Point }
 import ./region { Region }
 import ./search { Ending, Outcome }
 
-// `region` is the one that won. The outcome is returned as it is, unless the middle is within the
-// tolerance of it and a turned box would still earn its tilt there.
+// `region` is the one that won. The outcome is returned as it is, unless the middle is about as
+// good and a turned box would still earn its tilt there.
 pub fn prefer(
   take found: Outcome,
   region: Region,
@@ -20,7 +19,7 @@ pub fn prefer(
   claim identical(result, old found)
     or (region.vouches_for(result.best)
       and identical(result.best.anchor, middle)
-      and is_fair_move(old found, result, region.range, tolerance, budget))
+      and is_fair_move(old found, result, region, tolerance, budget))
 
   claim identical(result, old found)
     or result.ending != :out_of_precision
@@ -41,7 +40,8 @@ pub fn prefer(
   }
 
   best = region.candidate_at(middle, found.best.angle) else return found
-  if best.clearance < found.best.clearance - tolerance { return found }
+  is_about_as_good = best.clearance >= found.best.clearance - (tolerance + region.resolution())
+  if not is_about_as_good { return found }
 
   // A smaller box may no longer earn its tilt.
   if best.angle != region.range.home() and best.clearance <= found.home.ceiling() { return found }
@@ -52,16 +52,16 @@ pub fn prefer(
   Outcome { ..found, best, gap, ending }
 }
 
-// It costs no more than the tolerance, and the gap, the ending and the tilt are true of the new
-// spot.
+// It costs no more than the tolerance plus the region's rounding, and the gap, the ending and the
+// tilt are true of the new spot.
 pub spec fn is_fair_move(
   found: Outcome,
   moved: Outcome,
-  range: Angles,
+  region: Region,
   tolerance: F64,
   budget: Int,
 ) -> Bool {
-  moved.best.clearance >= found.best.clearance - tolerance
+  moved.best.clearance >= found.best.clearance - (tolerance + region.resolution())
     and moved.best.polygon == found.best.polygon
     and identical(moved.best.angle, found.best.angle)
     and moved.squares_examined == found.squares_examined
@@ -70,7 +70,7 @@ pub spec fn is_fair_move(
     and (moved.ending == :within_tolerance) == (moved.gap <= tolerance)
     and (moved.ending != :out_of_budget or budget - moved.squares_examined < 4)
     and (moved.ending != :widened_by_move or budget - moved.squares_examined >= 4)
-    and (moved.best.angle == range.home() or moved.best.clearance > found.home.ceiling())
+    and (moved.best.angle == region.range.home() or moved.best.clearance > found.home.ceiling())
 }
 
 // The search's gap and the cost of moving add up, so a search with this gap might have gone on.

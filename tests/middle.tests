@@ -130,6 +130,13 @@ test "a loss of a millionth is more than rounding" {
   expect stays(shape, 0)
 }
 
+test "another polygon's rounding doesn't pay for the move" {
+  sliver = Polygon { outline: rectangle(0, -2, 1e18, -1) }
+  shape = [sliver, Polygon { ..parcel(), holes: [rectangle(37.5, 33.9, 38, 34.1)] }]
+  expect is_at(centered(shape, 3).anchor, 37, 34) and centered(shape, 0).gap > 1000.0
+  expect stays(shape, 0)
+}
+
 // The search finishes with a gap of 0.36, and the middle would add 0.3 to that.
 test "a move that widens the gap beyond the tolerance says so, unless the budget is spent" {
   shape = [Polygon { ..parcel(), holes: [ring([(34.18, 37.76)])] }]

@@ -5,6 +5,7 @@ import random
 import vectors { vec2 }
 import ../geometry/angles { Angles }
 import ../geometry/figure { Figure }
+import ../geometry/plane { Rect }
 import ./exact { Turn }
 import ./samples { rectangle }
 
@@ -57,6 +58,23 @@ fn Call.fits(self, answer: Answer, center: Point, size: F64) -> Bool {
   Turn.by(answer.angle).fits(polygon, center, sides * size * 2.0)
 }
 
+// The most that a polygon's resolution can be, by NOTES.md's figures.
+fn Call.rounding(self, polygon: Size) -> F64 {
+  outline = Rect.around(@shape[polygon].outline)
+  var bounds = outline
+  for hole in @shape[polygon].holes {
+    if Rect.around(hole).touches(outline) { bounds = bounds.union(Rect.around(hole)) }
+  }
+
+  (size, farthest) = (bounds.span(), outline.low.abs().max(outline.high.abs()).max_abs_component())
+  shorter_side = if @figure is :box(sides) { min(sides.x, sides.y) } else { 1.0 }
+  if @range is some(range) and not range.is_level() {
+    (1.7e-13 * size + 2.6e-15 * farthest + 7e-149) / shorter_side
+  } else {
+    (2.1e-14 * size + 7e-16 * farthest + 1e-149) / shorter_side
+  }
+}
+
 // The rules that hold whether or not the anchor moved. Returns the answers without the option and
 // with it, or none if the shape is refused.
 fn Call.check(self, budget: Int) -> (Answer, Answer)? {
@@ -69,7 +87,7 @@ fn Call.check(self, budget: Int) -> (Answer, Answer)? {
   (found, spot) = (off.spot, on.spot)
   expect spot.polygon == found.polygon and on.angle == off.angle
   expect spot.squares_examined == found.squares_examined
-  expect spot.clearance >= found.clearance - @tolerance
+  expect spot.clearance >= found.clearance - (@tolerance + @rounding(spot.polygon))
   expect @fits(on, spot.anchor, spot.clearance)
   expect max(spot.width, spot.height) == 2.0 * spot.clearance
 
@@ -92,7 +110,7 @@ fn Call.check(self, budget: Int) -> (Answer, Answer)? {
   longer = @run(budget + 200, true)
   is_alike = longer.spot.polygon == spot.polygon and longer.angle == on.angle
   if is_alike or longer.spot.ending == :within_tolerance {
-    expect longer.spot.clearance >= spot.clearance - @tolerance
+    expect longer.spot.clearance >= spot.clearance - (@tolerance + @rounding(longer.spot.polygon))
   }
 
   if on != off {
@@ -164,9 +182,29 @@ test "a rectangle's label goes to its middle at any tolerance, budget and place"
   (scale, offset) = [(1.0, 0.0), (1.0, 5400000.1), (1e-100, 0.0), (1e80, -3e85)][rng.below(4)]
   polygon = samples.moved(parcel(0, edit rng), scale, offset)
   tolerance = scale * [0.0, 1e-12, 1e-9, 1e-6][rng.below(4)]
-  spot = any_call([polygon], tolerance, edit rng).run(16 * Int(budget), true).spot
+  call = any_call([polygon], tolerance, edit rng)
+  Answer { spot, angle } = call.run(16 * Int(budget), true)
   middle = (polygon.outline[0] + polygon.outline[2]) / 2.0
-  expect (spot.anchor - middle).length() <= scale * margin
+  expect (spot.anchor - middle).length() <= scale * margin or call.barely_earns(angle, spot)
+}
+
+// A tilt that's only earned by rounding may not be earned at the middle, and the label then stays.
+fn Call.barely_earns(self, angle: F64, spot: Spot) -> Bool {
+  at_home = Call { ..self, range: Angles.only(@home()), tolerance: 0 }.run(4000, false)
+  angle != @home() and spot.clearance <= at_home.spot.clearance + @rounding(spot.polygon)
+}
+
+test "a rectangle's label stays if its middle would lose a tilt of half a billionth of a degree" {
+  outline = samples.ring([
+    (-3e85, -3e85),
+    (-3.000330013666256e85, -2.9991952017456545e85),
+    (-3.0005855317396932e85, -2.9992999788817312e85),
+    (-3.0002555180734373e85, -3.0001047771360764e85),
+  ])
+
+  range = Angles { least: -1e-9, greatest: 0 }
+  call = Call { shape: [Polygon { outline }], figure: :box(vec2(1.0, 0.3)), range, tolerance: 0 }
+  expect call.check(128) is some((off, on)) and on == off and call.barely_earns(on.angle, on.spot)
 }
 
 test "the rules for the middle hold at the ends of F64's range and precision" (
