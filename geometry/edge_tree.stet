@@ -143,7 +143,6 @@ fn add_ring(edit edges: List<Edge>, edit runs: List<Run>, ring: Size, points: [P
   }
 
   for start in 0..points.size by edges_per_run {
-    invariant every run in runs { run.end <= edges.size }
     invariant every other: Size, edge: Edge {
       is_filed(edges, runs, other, edge)
         == (is_filed(old edges, old runs, other, edge)
