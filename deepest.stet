@@ -402,7 +402,12 @@ fn find_spot(
   if prefer_middle and centroid.of(shape[winner].outline) is some(center) {
     region = regions.first_where(listed => listed.polygon == winner)
       else panic("the best spot is in one of the regions")
+    spec found = outcome
     outcome = middle.prefer(outcome, region, center, tolerance, budget)
+
+    // Any other ending of the search's would still be true, unless the gap had grown.
+    prove outcome.ending != :widened_by_move
+      or (found.ending != :out_of_budget and outcome.gap > found.gap)
   }
 
   best = outcome.best
