@@ -138,7 +138,7 @@ The budget limits squares, and so the search's memory, at about 70 bytes for eac
 
 - **An outline that crosses itself everywhere** can take cubic time if it has little or no inside. A scribble that's also its own hole is refused in 0.2 s with 400 edges, 2 s with 1,000 and 50 s with 3,000.
 - **Thousands of long, slanted edges** can take quadratic time. A square under 10,000 thin strips at random angles takes 5 s, and a star of 20,000 long spikes that's also its own hole takes 16 s.
-- **A polygon that's nearly covered by overlapping holes** can take minutes if it has some inside halfway up, all of its inside is finely drawn, and a point or a level edge lies at the very middle of the widest stretch there. NOTES.md says why.
+- **A polygon that's nearly covered by overlapping holes** can take minutes if it has some inside halfway up, all of its inside is finely drawn, and a point or a level edge lies at the very middle of the widest stretch there. A quicker search would move the labels that are already placed in such polygons.
 
 ## What's proved
 The proofs cover how the search keeps its books, and not its geometry. So **that your figure really fits, and that no spot beats it by more than the gap, are only tested.** The proved parts of those two rules are below, and the gaps that the rules share come after them.

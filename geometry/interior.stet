@@ -45,7 +45,7 @@ fn find_point_in_bands(tree: EdgeTree) -> Point? {
     if crossings_read > max_crossings {
       if not has_inside_halfway(tree) { return find_point_in_trapezoids(tree) }
 
-      // An obstacle hid that inside. Such a polygon's answer mustn't change, as NOTES.md says.
+      // An obstacle hid that inside. Keep its point, so that placed labels don't move.
       max_crossings = Int.max_value()
     }
 
