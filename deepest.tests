@@ -1,7 +1,8 @@
 import random
 import ./tests/cells
 import ./tests/exact
-import ./tests/samples { rectangle, ring }
+import ./tests/samples
+import ./tests/shapes { rectangle, ring, round }
 
 fn frame() -> Polygon {
   Polygon { outline: rectangle(0, 0, 10, 10), holes: [rectangle(1, 1, 9, 9)] }
@@ -62,7 +63,7 @@ test "a slanted strip is settled within a thousand squares, though all of its mi
 }
 
 test "a round ring is settled in thousands of squares, and not millions" {
-  washer = Polygon { outline: samples.round(500, 100), holes: [samples.round(500, 80)] }
+  washer = Polygon { outline: round(500, 100), holes: [round(500, 80)] }
   spot = largest_circle([washer], 1e-3, 10_000)
   expect spot.ending == :within_tolerance and spot.clearance.is_near(10, 2e-3)
 }
@@ -332,8 +333,7 @@ test "the rules hold at the ends of F64's range and precision" (seed: u32) {
 
 test "the rules hold when one polygon mixes huge and tiny coordinates" (seed: u32) {
   var rng = random.new(seed)
-  scales = [1.0, 5e-324, 1e-160, 1e-150, 1e-17, 1e16, 1e99, -1.0, -1e99]
-  palette = List.filled_by(3, _ => scales[rng.below(scales.size)])
+  palette = samples.any_palette(edit rng)
   shape = List.filled_by(rng.between(1, 2), _ => samples.scrambled(edit rng, palette))
   figures = [samples.any_figure(edit rng), :box(vec2(1.0, 1e-9)), :box(vec2(1e-99, 1.0))]
   check_rules(shape, figures[rng.below(3)], 0, 40, edit rng)

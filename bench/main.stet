@@ -1,18 +1,11 @@
 // Times the package on large and awkward shapes.
 
 import deepest { Point, Polygon, Spot }
-import math { tau }
 import random
 import vectors { vec2 }
+import ../tests/shapes { polar, rectangle, rough_parcel, round }
 
 const budget = 2_000_000
-
-fn polar(vertices: Size, radius: fn(F64) -> F64) -> List<Point> {
-  List.filled_by(vertices, i => {
-    angle = tau * F64(i) / F64(vertices)
-    vec2(angle.cos(), angle.sin()) * radius(angle)
-  })
-}
 
 // It has bays and capes at every scale.
 fn coast(vertices: Size) -> List<Point> {
@@ -73,17 +66,9 @@ fn measure_turned(name: Str, shapes: [List<Polygon>], tolerance: F64) {
   print_row("{name}, turned", start, squares, "gap {gap.to_fixed(6)}, tolerance {tolerance}")
 }
 
-// Rough rectangles at any angle, from 30 to 130 long and from 8 to 38 wide.
 fn parcels(count: Size) -> List<List<Polygon>> {
   var rng = random.new(1)
-  List.filled_by(count, _ => {
-    (size, angle) = (vec2(30.0 + 100.0 * rng.float(), 8.0 + 30.0 * rng.float()), tau * rng.float())
-    outline = [vec2(0.0, 0.0), vec2(1.0, 0.0), vec2(1.0, 1.0), vec2(0.0, 1.0)].map(corner => {
-      (corner * size + vec2(rng.float(), rng.float())).rotate(vec2(angle.cos(), angle.sin()))
-    })
-
-    [Polygon { outline }]
-  })
+  List.filled_by(count, _ => [rough_parcel(1, edit rng)])
 }
 
 fn measure(name: Str, shape: [Polygon]) {
@@ -93,15 +78,15 @@ fn measure(name: Str, shape: [Polygon]) {
 
 fn main() {
   measure("coast of 1M edges", [Polygon { outline: coast(1_000_000) }])
-  measure("disc of 1M edges", [Polygon { outline: polar(1_000_000, _ => 1000.0) }])
+  measure("disc of 1M edges", [Polygon { outline: round(1_000_000, 1000) }])
   measure("ring of 20k edges", [
-    Polygon { outline: polar(10_000, _ => 1000.0), holes: [polar(10_000, _ => 800.0)] },
+    Polygon { outline: round(10_000, 1000), holes: [round(10_000, 800)] },
   ])
   measure("slanted strip", [
     Polygon { outline: [vec2(0.0, 0.0), vec2(900.0, 700.0), vec2(893.0, 709.0), vec2(-7.0, 9.0)] },
   ])
 
-  field: List<Point> = [vec2(0.0, 0.0), vec2(300.0, 0.0), vec2(300.0, 300.0), vec2(0.0, 300.0)]
+  field = rectangle(0, 0, 300, 300)
   measure("90k holes", [Polygon { outline: field, holes: scattered(300) }])
   measure("90k islands", scattered(300).map(outline => Polygon { outline }))
 
@@ -119,10 +104,10 @@ fn main() {
   for tolerance in [0.1, 1e-4] { measure_turned("1,000 parcels", parcels(1000), tolerance) }
   measure_turned("coast of 200 edges", [[Polygon { outline: coast(200) }]], 0.1)
   measure_turned("coast of 1M edges", [[Polygon { outline: coast(1_000_000) }]], 0.1)
-  measure_turned("disc of 1M edges", [[Polygon { outline: polar(1_000_000, _ => 1000.0) }]], 0.1)
+  measure_turned("disc of 1M edges", [[Polygon { outline: round(1_000_000, 1000) }]], 0.1)
   measure_turned(
     "ring of 1,000 edges",
-    [[Polygon { outline: polar(500, _ => 100.0), holes: [polar(500, _ => 80.0)] }]],
+    [[Polygon { outline: round(500, 100), holes: [round(500, 80)] }]],
     0.1,
   )
   measure_turned("90k holes", [[Polygon { outline: field, holes: scattered(300) }]], 0.1)

@@ -1,6 +1,7 @@
 import random
 import ../tests/exact
-import ../tests/samples { rectangle, ring }
+import ../tests/samples
+import ../tests/shapes { rectangle, ring }
 
 test "a triangle's center of area is the mean of its corners" {
   expect of(ring([(0, 0), (36, 0), (0, 27)])) == vec2(12.0, 9.0)

@@ -2,6 +2,7 @@ import random
 import vectors { vec2 }
 import ../tests/exact
 import ../tests/samples
+import ../tests/shapes { rectangle, ring, round }
 import ./figure { Figure }
 import ./turned { TurnedBox }
 
@@ -44,7 +45,7 @@ test "the tree and the polygon agree on long rings, wherever each starts among t
 ) {
   var rng = random.new(seed)
   holes = List.filled_by(rng.below(4), _ => wandering_ring(edit rng))
-  outline = each(wandering_ring(edit rng), samples.rectangle(-9, -9, 19, 19))
+  outline = each(wandering_ring(edit rng), rectangle(-9, -9, 19, 19))
   polygon = Polygon { outline, holes }
   tree = EdgeTree.new(polygon)
   for _ in 0..100 {
@@ -59,7 +60,7 @@ fn edges_of(polygon: Polygon) -> List<Edge> {
 
 // Leaves out the holes that lie wholly to one side of the outline.
 fn without_strays(polygon: Polygon) -> Polygon {
-  sides = samples.ring([(1, 0), (-1, 0), (0, 1), (0, -1)])
+  sides = ring([(1, 0), (-1, 0), (0, 1), (0, -1)])
   holes = polygon.holes.filter(hole => {
     not sides.any(side => hole.all(a => polygon.outline.all(b => a.dot(side) > b.dot(side))))
   })
@@ -102,11 +103,11 @@ test "the tree finds the nearest edge for a turned box too" (seed: u32) {
 fn sieve(edit rng: random.Rng) -> Polygon {
   var holes = List.filled_by(1024, i => {
     (x, y) = (F64(i % 32 * 2 + 1), F64(i / 32 * 2 + 1))
-    samples.rectangle(x, y, x + 1.0, y + 1.0)
+    rectangle(x, y, x + 1.0, y + 1.0)
   })
 
   rng.shuffle(edit holes)
-  Polygon { outline: samples.rectangle(0, 0, 65, 65), holes }
+  Polygon { outline: rectangle(0, 0, 65, 65), holes }
 }
 
 test "holes that come in no order are still indexed by where they are" {
@@ -142,7 +143,7 @@ test "few nodes lie over any point, however far some holes stick out" (seed: u32
 }
 
 test "a question about a small area reads only a few of many edges" {
-  tree = EdgeTree.new(Polygon { outline: samples.round(4096, 100) })
+  tree = EdgeTree.new(Polygon { outline: round(4096, 100) })
   corner = each(vec2(70.0, 70.0), vec2(-71.0, -71.0))
   var visited = 0
   tree.each_near(Rect { low: corner, high: corner + vec2(1.0, 1.0) }, (_, _) => visited += 1)

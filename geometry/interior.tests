@@ -2,7 +2,8 @@ import math { tau }
 import ./polygon { Polygon }
 import ../tests/cells
 import ../tests/exact
-import ../tests/samples { rectangle, ring }
+import ../tests/samples
+import ../tests/shapes { rectangle, ring }
 
 fn point_in(polygon: Polygon) -> Point? { find_point(EdgeTree.new(polygon)) }
 
@@ -149,10 +150,9 @@ test "the trapezoids find a point in every tangle that has room, at any scale" (
 
 test "the trapezoids find a point however far the holes reach, and among mixed scales" (seed: u32) {
   var rng = random.new(seed)
-  scales = [1.0, 5e-324, 1e-160, 1e-150, 1e-17, 1e16, 1e99, -1.0, -1e99]
   for _ in 0..5 {
     check_trapezoids(samples.far_flung(edit rng))
-    palette = List.filled_by(3, _ => scales[rng.below(scales.size)])
+    palette = samples.any_palette(edit rng)
     check_trapezoids(samples.scrambled(edit rng, palette))
   }
 }

@@ -1,7 +1,8 @@
 import random
 import vectors { vec2 }
 import ../tests/exact
-import ../tests/samples { rectangle, ring }
+import ../tests/samples
+import ../tests/shapes { rectangle, ring }
 
 test "the inside leaves out the edges and the holes" {
   frame = Polygon { outline: rectangle(0, 0, 9, 9), holes: [rectangle(3, 3, 6, 6)] }

@@ -1,6 +1,7 @@
 import random
 import ../tests/exact
 import ../tests/samples
+import ../tests/shapes { rectangle }
 
 test "a box's width lies along its angle" {
   post = Edge { start: vec2(3.0, 3.0), end: vec2(3.0, 3.0) }
@@ -33,9 +34,7 @@ test "a rectangle is as far as its nearest side, and an empty one is out of reac
   rect = Rect.around(List.filled_by(2, _ => samples.grid_point(edit rng)))
   point = samples.grid_point(edit rng)
   var nearest = if rect.touches(Rect { low: point, high: point }) { 0.0 } else { F64.infinity() }
-  for (start, end) in exact.sides(
-    samples.rectangle(rect.low.x, rect.low.y, rect.high.x, rect.high.y)
-  ) {
+  for (start, end) in exact.sides(rectangle(rect.low.x, rect.low.y, rect.high.x, rect.high.y)) {
     nearest = min(nearest, box.distance_to_edge(point, Edge { start, end }))
   }
 

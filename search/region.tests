@@ -2,7 +2,8 @@ import random
 import vectors { vec2 }
 import ../geometry/angles { level }
 import ../tests/exact
-import ../tests/samples { rectangle, ring }
+import ../tests/samples
+import ../tests/shapes { rectangle, ring }
 
 fn region_of(polygon: Polygon, figure: Figure) -> Region {
   Region.of([polygon], 0, figure, level) else panic("the polygon has an inside")

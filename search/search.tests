@@ -2,7 +2,7 @@ import vectors { vec2 }
 import ../geometry/angles { level }
 import ../geometry/plane { Point }
 import ../geometry/polygon { Polygon }
-import ../tests/samples { rectangle, ring }
+import ../tests/shapes { rectangle, ring }
 
 // The largest circle in this triangle has its center at (1, 1), and a radius of 1.
 fn triangle() -> List<Region> {

@@ -2,8 +2,8 @@
 // which depends on a polygon, hole or edge near the end of a long list.
 
 import deepest { Point, Polygon }
-import math { tau }
 import vectors { vec2 }
+import ../tests/shapes { lake, parcel, rectangle, round }
 
 // More than 16 bits can count.
 const many = 70_000
@@ -15,8 +15,7 @@ WrongAnswer is Shown {
 }
 
 fn square(left: F64, bottom: F64, side: F64) -> List<Point> {
-  (right, top) = (left + side, bottom + side)
-  [vec2(left, bottom), vec2(right, bottom), vec2(right, top), vec2(left, top)]
+  rectangle(left, bottom, left + side, bottom + side)
 }
 
 fn check(name: Str, shape: [Polygon], radius: F64, half_side: F64) {
@@ -43,11 +42,7 @@ fn check_islands() {
   islands.push(Polygon { outline: [vec2(0.0, 2.0), vec2(12.0, 2.0), vec2(0.0, 8.0)] })
   check("islands", islands, 9.0 - F64(45).sqrt(), 2)
 
-  // This one is 100 by 10, at 36.87 degrees.
-  islands.push(Polygon {
-    outline: [vec2(0.0, 20.0), vec2(80.0, 80.0), vec2(74.0, 88.0), vec2(-6.0, 28.0)],
-  })
-
+  islands.push(parcel(vec2(0.0, 20.0)))
   check_turned("islands", islands, -90, 40, 36.87)
 }
 
@@ -60,18 +55,14 @@ fn check_holes() {
   }
 
   holes.push(square(110, 0, 100))
-  outline: List<Point> = [vec2(0.0, 0.0), vec2(120.0, 0.0), vec2(120.0, 100.0), vec2(0.0, 100.0)]
+  outline = rectangle(0, 0, 120, 100)
   check("holes", [Polygon { outline, holes }], 5, 5)
   check_turned("holes", [Polygon { outline, holes }], 0, 40, 90)
 }
 
 // One vertex, near the end of the ring, is pulled in to the center.
 fn check_edges() {
-  var outline = List.filled_by(1_000_000, i => {
-    angle = tau * F64(i) / 1e6
-    vec2(angle.cos(), angle.sin()) * 1000.0
-  })
-
+  var outline = round(1_000_000, 1000)
   outline[999_999] = vec2(0.0, 0.0)
   spot = deepest.largest_circle([Polygon { outline }], 1, 100_000)
   if spot.ending != :within_tolerance or not (499.0 <= spot.clearance <= 500.0) {
@@ -79,14 +70,8 @@ fn check_edges() {
   }
 }
 
-// An ellipse of 200 by 100, at 36.87 degrees.
 fn check_lake() {
-  outline = List.filled_by(1_000_000, i => {
-    angle = tau * F64(i) / 1e6
-    vec2(100.0 * angle.cos(), 50.0 * angle.sin()).rotate(vec2(0.8, 0.6))
-  })
-
-  check_turned("lake", [Polygon { outline }], -90, 100.0 / F64(1).hypot(0.25), 36.87)
+  check_turned("lake", [lake(1_000_000)], -90, 100.0 / F64(1).hypot(0.25), 36.87)
 }
 
 // Each call has to end up at the middle of a strip that's 100 by 10, at 36.87 degrees.
@@ -104,7 +89,7 @@ fn check_middle(name: Str, shape: [Polygon], middle: Point) {
 fn check_middles() {
   origin = vec2(500000.1, 5400000.1)
   var outline = List.filled_by(1_000_000, i => origin + vec2(-6.0, 8.0) * (F64(i) / 1e6))
-  outline.extend([origin + vec2(-6.0, 8.0), origin + vec2(74.0, 68.0), origin + vec2(80.0, 60.0)])
+  outline.extend(parcel(origin).outline[1..].reversed())
   holes = List.filled_by(many, i => {
     square(origin.x + F64(i % 280) * 0.01, origin.y + F64(i / 280) * 0.01 + 4.0, 0.005)
   })

@@ -2,9 +2,9 @@
 // that fails is logged.
 
 import deepest { Point, Polygon, Spot }
-import math { pi, tau }
 import random
 import vectors { vec2 }
+import ../tests/shapes { rectangle, round }
 
 type Checks { failures: Size = 0 }
 
@@ -44,10 +44,6 @@ fn Checks.compare_ways(
   }
 
   @verify(false, "{name} took {first.ms()} ms, and {second.ms()} ms with x and y swapped")
-}
-
-fn rectangle(left: F64, bottom: F64, right: F64, top: F64) -> List<Point> {
-  [vec2(left, bottom), vec2(right, bottom), vec2(right, top), vec2(left, top)]
 }
 
 // Its teeth point up, and are 1 wide and 1 apart.
@@ -130,20 +126,13 @@ fn Checks.find_room(edit self, name: Str, polygon: Polygon, least: F64, most: F6
   })
 }
 
-fn disc(center: Point, radius: F64, vertices: Size) -> List<Point> {
-  List.filled_by(vertices, i => {
-    angle = tau * F64(i) / F64(vertices)
-    center + vec2(angle.cos(), angle.sin()) * radius
-  })
-}
-
 // Discs around these cover the district, which is a square of 1,000.
 fn transmitters() -> List<Point> {
   List.filled_by(10_000, i => vec2(754.878, 569.841).map(step => step * F64(i + 1) % 1000.0))
 }
 
 fn district(centers: [Point]) -> Polygon {
-  Polygon { outline: rectangle(0, 0, 1000, 1000), holes: centers.map(at => disc(at, 20, 32)) }
+  Polygon { outline: rectangle(0, 0, 1000, 1000), holes: centers.map(at => round(32, 20, at)) }
 }
 
 fn Checks.check_covered_district(edit self) {
@@ -171,11 +160,7 @@ fn Checks.check_pocket(edit self) {
 }
 
 fn Checks.check_cape(edit self) {
-  cape = List.filled_by(100_001, k => {
-    angle = pi * F64(k) / 1e5
-    vec2(500.0 + 50.0 * angle.cos(), 1000.0 + 50.0 * angle.sin())
-  })
-
+  cape = round(200_000, 50, vec2(500.0, 1000.0))[..=100_000]
   var polygon = district(transmitters())
   polygon.outline = polygon.outline[..3] + cape + polygon.outline[3..]
   @find_room("the cape", polygon, 18.11, 18.121)
@@ -196,11 +181,11 @@ fn rough_grid(steps: Size, edit rng: random.Rng) -> List<List<Point>> {
 }
 
 fn any_cover(kind: Cover, edit rng: random.Rng) -> List<List<Point>> {
-  (center, turn) = (vec2(500.0, 500.0), disc(vec2(0.0, 0.0), 1, 360)[rng.between(10, 80)])
+  (center, turn) = (vec2(500.0, 500.0), round(360, 1)[rng.between(10, 80)])
   match kind {
-    :small_discs => rough_grid(100, edit rng).flat_map(row => row.map(at => disc(at, 10, 24)))
-    :large_discs => rough_grid(60, edit rng).flat_map(row => row.map(at => disc(at, 150, 24)))
-    :fine_discs => rough_grid(15, edit rng).flat_map(row => row.map(at => disc(at, 70, 1000)))
+    :small_discs => rough_grid(100, edit rng).flat_map(row => row.map(at => round(24, 10, at)))
+    :large_discs => rough_grid(60, edit rng).flat_map(row => row.map(at => round(24, 150, at)))
+    :fine_discs => rough_grid(15, edit rng).flat_map(row => row.map(at => round(1000, 70, at)))
     :tiles => {
       grid = rough_grid(200, edit rng)
       List.filled_by(202 * 202, i => {
@@ -219,7 +204,7 @@ fn any_cover(kind: Cover, edit rng: random.Rng) -> List<List<Point>> {
       rectangle(left, -reach, left + 0.2, reach).map(corner => center + corner.rotate(turn))
     })
     :fan => {
-      rim = disc(center, 750, 10_000)
+      rim = round(10_000, 750, center)
       hub = center + turn * 100.0
       List.filled_by(rim.size, i => rim[i..=i] + [rim[(i + 1) % rim.size], hub])
     }

@@ -2,7 +2,7 @@
 
 import deepest { Point, Polygon, Spot, Vertex, largest_box, largest_circle, largest_turned_box }
 import vectors { vec2 }
-import ./samples { rectangle, ring }
+import ./shapes { parcel, rectangle, ring }
 
 const budget = 1_000_000
 
@@ -77,7 +77,7 @@ test "an upright box's corners start at opposite ends for 90 and -90 degrees" {
 }
 
 test "a box that may turn from 0 to 0 gets exactly a level box's answer" {
-  shape = [Polygon { outline: ring([(0, 0), (80, 60), (74, 68), (-6, 8)]) }]
+  shape = [parcel()]
   prefer_middle = each(false, true)
   level = largest_box(shape, 8, 1, 0, budget, prefer_middle)
   turned = largest_turned_box(shape, 8, 1, 0, 0, 0, budget, prefer_middle)

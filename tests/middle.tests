@@ -2,12 +2,7 @@
 
 import deepest { Ending, Point, Polygon, Spot, largest_box, largest_circle, largest_turned_box }
 import vectors { vec2 }
-import ./samples { rectangle, ring }
-
-// It's 100 by 10, at 36.87 degrees, and its middle is (37, 34).
-fn parcel() -> Polygon {
-  Polygon { outline: ring([(0, 0), (80, 60), (74, 68), (-6, 8)]) }
-}
+import ./shapes { parcel, rectangle, ring }
 
 fn triangle() -> Polygon { Polygon { outline: ring([(0, 0), (36, 0), (0, 27)]) } }
 
@@ -29,8 +24,7 @@ test "a parcel's circle goes to its middle, however the outline is written" {
 }
 
 test "the middle is found far from the origin" {
-  outline = parcel().outline.map(point => point + vec2(500000.1, 5400000.1))
-  spot = centered([Polygon { outline }])
+  spot = centered([parcel(vec2(500000.1, 5400000.1))])
   expect is_at(spot.anchor, 500037.1, 5400034.1) and spot.clearance.is_near(5, 1e-6)
 }
 

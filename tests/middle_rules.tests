@@ -7,7 +7,8 @@ import ../geometry/angles { Angles }
 import ../geometry/figure { Figure }
 import ../geometry/plane { Rect }
 import ./exact { Turn }
-import ./samples { rectangle }
+import ./samples
+import ./shapes { ring, rough_parcel }
 
 // Only a box has a range.
 data Call { shape: List<Polygon>, figure: Figure, range: Angles?, tolerance: F64 }
@@ -145,14 +146,6 @@ fn any_tolerance(edit rng: random.Rng) -> F64 {
   [0.0, 1e-6, 0.1, 0.5, 2.0, F64.infinity()][rng.below(6)]
 }
 
-// A rectangle at any angle, with each corner moved by up to `roughness`.
-fn parcel(roughness: F64, edit rng: random.Rng) -> Polygon {
-  turn = (360.0 * rng.float()).to_radians()
-  outline = rectangle(0, 0, 30.0 + 100.0 * rng.float(), 8.0 + 30.0 * rng.float())
-    .map(corner => corner + vec2(rng.float(), rng.float()) * roughness)
-  Polygon { outline: outline.map(corner => corner.rotate(vec2(turn.cos(), turn.sin()))) }
-}
-
 test "the middle is taken just when it should be, in tangled shapes" (seed: u32, budget: u8) {
   var rng = random.new(seed)
   shape = List.filled_by(rng.between(1, 3), _ => samples.tangle(edit rng))
@@ -161,13 +154,14 @@ test "the middle is taken just when it should be, in tangled shapes" (seed: u32,
 
 test "the middle is taken just when it should be, in rough parcels" (seed: u32, budget: u8) {
   var rng = random.new(seed)
-  shape = List.filled_by(rng.between(1, 2), _ => parcel([0.0, 0.1, 3.0][rng.below(3)], edit rng))
+  shape =
+    List.filled_by(rng.between(1, 2), _ => rough_parcel([0.0, 0.1, 3.0][rng.below(3)], edit rng))
   any_call(shape, any_tolerance(edit rng), edit rng).check_choice(8 * Int(budget))
 }
 
 test "a rectangular parcel's label goes to its middle" (seed: u32) {
   var rng = random.new(seed)
-  polygon = parcel(0, edit rng)
+  polygon = rough_parcel(0, edit rng)
   spot = any_call([polygon], 0.1, edit rng).run(1_000_000, true).spot
   expect (spot.anchor - (polygon.outline[0] + polygon.outline[2]) / 2.0).length() <= margin
   expect spot.ending == :within_tolerance
@@ -180,7 +174,7 @@ test "a rectangle's label goes to its middle at any tolerance, budget and place"
 ) {
   var rng = random.new(seed)
   (scale, offset) = [(1.0, 0.0), (1.0, 5400000.1), (1e-100, 0.0), (1e80, -3e85)][rng.below(4)]
-  polygon = samples.moved(parcel(0, edit rng), scale, offset)
+  polygon = samples.moved(rough_parcel(0, edit rng), scale, offset)
   tolerance = scale * [0.0, 1e-12, 1e-9, 1e-6][rng.below(4)]
   call = any_call([polygon], tolerance, edit rng)
   Answer { spot, angle } = call.run(16 * Int(budget), true)
@@ -195,7 +189,7 @@ fn Call.barely_earns(self, angle: F64, spot: Spot) -> Bool {
 }
 
 test "a rectangle's label stays if its middle would lose a tilt of half a billionth of a degree" {
-  outline = samples.ring([
+  outline = ring([
     (-3e85, -3e85),
     (-3.000330013666256e85, -2.9991952017456545e85),
     (-3.0005855317396932e85, -2.9992999788817312e85),

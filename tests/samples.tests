@@ -1,26 +1,12 @@
-// Polygons for the tests to share.
+// Polygons, figures and angles that the tests draw at random.
 
-import math { tau }
 import random
 import vectors { vec2 }
 import ../geometry/angles { Angles }
 import ../geometry/figure { Figure }
 import ../geometry/plane { Point }
 import ../geometry/polygon { Polygon }
-
-pub fn ring(pairs: [(F64, F64)]) -> List<Point> { pairs.map(((x, y)) => vec2(x, y)) }
-
-pub fn rectangle(left: F64, bottom: F64, right: F64, top: F64) -> List<Point> {
-  ring([(left, bottom), (right, bottom), (right, top), (left, top)])
-}
-
-// A regular polygon around the origin.
-pub fn round(vertices: Size, radius: F64) -> List<Point> {
-  List.filled_by(vertices, i => {
-    angle = tau * F64(i) / F64(vertices)
-    vec2(angle.cos(), angle.sin()) * radius
-  })
-}
+import ./shapes { rectangle }
 
 // A polygon on a small grid, so that edges often overlap, cross and pass through vertices, and
 // holes often overlap and stick out. It may have no inside at all.
@@ -63,6 +49,12 @@ pub fn far_flung(edit rng: random.Rng) -> Polygon {
 
   outline = grid_ring(edit rng, rng.between(3, 6)).map(point => point - vec2(3.0, 3.0))
   Polygon { outline, holes }
+}
+
+// A few scales, from the ends of F64's range and between them.
+pub fn any_palette(edit rng: random.Rng) -> List<F64> {
+  scales = [1.0, 5e-324, 1e-160, 1e-150, 1e-17, 1e16, 1e99, -1.0, -1e99]
+  List.filled_by(3, _ => scales[rng.below(scales.size)])
 }
 
 // A tangle in which each coordinate is multiplied by its own choice of these scales.

@@ -4,12 +4,7 @@ import deepest { Point, Polygon, Problem, TurnedSpot, largest_turned_box }
 import random
 import vectors { vec2 }
 import ./exact
-import ./samples { rectangle, ring }
-
-// It's 100 by 10, at 36.87 degrees.
-fn parcel() -> Polygon {
-  Polygon { outline: ring([(0, 0), (80, 60), (74, 68), (-6, 8)]) }
-}
+import ./shapes { parcel, rectangle, ring, round }
 
 // Makes the call, and checks that its box fits and that it keeps to the range and the budget.
 fn label(
@@ -41,7 +36,7 @@ fn are_near(corners: [Point], others: [Point], distance: F64) -> Bool {
 
 test "a label lies along a slanted parcel, however far that is from the origin" {
   offset = each(vec2(0.0, 0.0), vec2(500000.0, 5400000.0))
-  spot = label([Polygon { outline: parcel().outline.map(point => point + offset) }])
+  spot = label([parcel(offset)])
   expect reaches(spot, 40) and spot.angle.is_near(36.87, 0.1)
 }
 
@@ -136,23 +131,20 @@ test "a label's corners can be passed as a hole, to keep the next one clear" {
 }
 
 test "a long label in a lake with many short edges is settled in thousands of squares" {
-  shore = samples.round(500, 100).map(point => (point * vec2(1.0, 0.5)).rotate(vec2(0.8, 0.6)))
   (ratio, budget) = each((8.0, 4000), (30.0, 10_000))
-  spot = label([Polygon { outline: shore }], width: ratio, budget: budget)
+  spot = label([shapes.lake(500)], width: ratio, budget: budget)
   expect spot.ending == :within_tolerance
   expect spot.clearance.is_near(100.0 / F64(1).hypot(2.0 / ratio), 0.11)
 }
 
 test "a round pond needs no squares, and keeps its label level" {
-  spot = label([Polygon { outline: samples.round(360, 100) }], budget: 0)
+  spot = label([Polygon { outline: round(360, 100) }], budget: 0)
   expect reaches(spot, 99.227) and spot.angle == 0.0
 }
 
 // Between the angles of two sides that are nearly parallel, all angles nearly tie.
 test "a parcel that's only roughly a rectangle is cheap, even at a fine tolerance" (seed: u32) {
   var rng = random.new(seed)
-  turn = (360.0 * rng.float()).to_radians()
-  outline = rectangle(0, 0, 30.0 + 100.0 * rng.float(), 8.0 + 30.0 * rng.float())
-    .map(corner => (corner + vec2(rng.float(), rng.float())).rotate(vec2(turn.cos(), turn.sin())))
-  expect label([Polygon { outline }], tolerance: 1e-4, budget: 20_000).ending == :within_tolerance
+  shape = [shapes.rough_parcel(1, edit rng)]
+  expect label(shape, tolerance: 1e-4, budget: 20_000).ending == :within_tolerance
 }

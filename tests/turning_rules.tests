@@ -7,7 +7,8 @@ import ../geometry/angles { Angles }
 import ../geometry/plane { Rect }
 import ./cells
 import ./exact { Turn }
-import ./samples { rectangle, ring }
+import ./samples
+import ./shapes { parcel, rectangle, ring }
 
 data Call { shape: List<Polygon>, sides: Point, range: Angles }
 
@@ -105,8 +106,7 @@ test "the rules for turning hold at the ends of F64's range and precision" (seed
 
 test "the rules for turning hold when one polygon mixes huge and tiny coordinates" (seed: u32) {
   var rng = random.new(seed)
-  scales = [1.0, 5e-324, 1e-160, 1e-150, 1e-17, 1e16, 1e99, -1.0, -1e99]
-  palette = List.filled_by(3, _ => scales[rng.below(scales.size)])
+  palette = samples.any_palette(edit rng)
   shape = List.filled_by(rng.between(1, 2), _ => samples.scrambled(edit rng, palette))
   var call = any_call(shape, edit rng)
   call.sides = [call.sides, vec2(1.0, 1e-9), vec2(1e-99, 1.0)][rng.below(3)]
@@ -132,12 +132,11 @@ test "a tolerance of 0 ends within rounding for a turned box, at any scale" (see
 // The parcel holds a turned label of 40. Beside it is a level strip that just beats that, ties with
 // it or just loses, and the tolerance may be the very difference.
 test "a near tie between a level label and a turned one is settled, and a true tie stays level" {
-  parcel = Polygon { outline: ring([(0, 0), (80, 60), (74, 68), (-6, 8)]) }
   level_best = each(40.5, 40.0, 40.0 - 1e-6, 39.5)
   tolerance = each(0.0, 1e-9, 0.5)
   strip = Polygon { outline: rectangle(100, 0, 200, level_best / 4.0) }
   range = Angles { least: -90, greatest: 90 }
-  spot = Call { shape: [parcel, strip], sides: vec2(1.0, 0.125), range }.run(tolerance, 20_000)
+  spot = Call { shape: [parcel(), strip], sides: vec2(1.0, 0.125), range }.run(tolerance, 20_000)
   expect spot.ending == if tolerance == 0.0 { :out_of_precision } else { :within_tolerance }
   expect spot.angle == 0.0 or spot.clearance > level_best
   expect spot.clearance >= max(level_best, 40.0) - max(tolerance, 1e-9)
