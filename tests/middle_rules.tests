@@ -1,121 +1,53 @@
 // Checks the rules for preferring the middle on generated shapes, with exact arithmetic.
 
-import deepest { Point, Polygon, Spot }
+import deepest { Polygon }
 import random
 import vectors { vec2 }
 import ../geometry/angles { Angles }
-import ../geometry/figure { Figure }
-import ../geometry/plane { Rect }
-import ./exact { Turn }
+import ./calls { Answer, Call, Kind, any_call }
+import ./exact
 import ./samples
 import ./shapes { ring, rough_parcel }
 
-// Only a box has a range.
-data Call { shape: List<Polygon>, figure: Figure, range: Angles?, tolerance: F64 }
+fn centered(call: Call) -> Call { Call { ..call, prefer_middle: true } }
 
-data Answer { spot: Spot, angle: F64 = 0.0 }
-
-fn any_call(take shape: List<Polygon>, tolerance: F64, edit rng: random.Rng) -> Call {
-  figure: Figure = if rng.chance(0.3) { :circle } else { :box(samples.any_sides(edit rng)) }
-  is_turned = figure != :circle and rng.chance(0.6)
-  range: Angles? = if is_turned { samples.any_angles(edit rng) } else { none }
-  Call { shape, figure, range, tolerance }
-}
-
-fn Call.run(self, budget: Int, prefer_middle: Bool) -> Answer {
-  :box(sides) = @figure
-    else return Answer { spot: deepest.largest_circle(@shape, @tolerance, budget, prefer_middle) }
-
-  range = @range else {
-    spot = deepest.largest_box(@shape, sides.x, sides.y, @tolerance, budget, prefer_middle)
-    return Answer { spot }
-  }
-
-  turned = deepest.largest_turned_box(
-    @shape, sides.x, sides.y, range.least, range.greatest, @tolerance, budget, prefer_middle,
-  )
-  spot = Spot {
-    anchor: turned.anchor,
-    polygon: turned.polygon,
-    clearance: turned.clearance,
-    width: turned.width,
-    height: turned.height,
-    gap: turned.gap,
-    squares_examined: turned.squares_examined,
-    ending: turned.ending,
-  }
-
-  Answer { spot, angle: turned.angle }
-}
-
-fn Call.home(self) -> F64 {
-  if @range is some(range) { F64(0).clamp(range.least, range.greatest) } else { 0.0 }
-}
-
-// Whether the figure fits around a point, in the answer's polygon and at its angle.
-fn Call.fits(self, answer: Answer, center: Point, size: F64) -> Bool {
-  polygon = @shape[answer.spot.polygon]
-  :box(sides) = @figure else return exact.circle_fits(polygon, center, size)
-  Turn.by(answer.angle).fits(polygon, center, sides * size * 2.0)
-}
-
-// The most that a polygon's resolution can be, by NOTES.md's figures.
-fn Call.rounding(self, polygon: Size) -> F64 {
-  outline = Rect.around(@shape[polygon].outline)
-  var bounds = outline
-  for hole in @shape[polygon].holes {
-    if Rect.around(hole).touches(outline) { bounds = bounds.union(Rect.around(hole)) }
-  }
-
-  (size, farthest) = (bounds.span(), outline.low.abs().max(outline.high.abs()).max_abs_component())
-  shorter_side = if @figure is :box(sides) { min(sides.x, sides.y) } else { 1.0 }
-  if @range is some(range) and not range.is_level() {
-    (1.7e-13 * size + 2.6e-15 * farthest + 7e-149) / shorter_side
-  } else {
-    (2.1e-14 * size + 7e-16 * farthest + 1e-149) / shorter_side
-  }
+// The best clearance that this budget finds at the home angle alone.
+fn clearance_at_home(call: Call, budget: Int) -> F64 {
+  Call { ..call, range: Angles.only(call.home()), tolerance: 0, budget }.run().spot.clearance
 }
 
 // The rules that hold whether or not the anchor moved. Returns the answers without the option and
 // with it, or none if the shape is refused.
-fn Call.check(self, budget: Int) -> (Answer, Answer)? {
-  off = @run(budget, false) catch :no_interior {
-    expect @run(budget, true) fails :no_interior
+fn check_move(call: Call) -> (Answer, Answer)? {
+  off = call.checked() else {
+    expect centered(call).run() fails :no_interior
     return none
   }
 
-  on = @run(budget, true)
+  on = centered(call).checked() else panic("the option changes no refusal")
   (found, spot) = (off.spot, on.spot)
   expect spot.polygon == found.polygon and on.angle == off.angle
   expect spot.squares_examined == found.squares_examined
-  expect spot.clearance >= found.clearance - (@tolerance + @rounding(spot.polygon))
-  expect @fits(on, spot.anchor, spot.clearance)
-  expect max(spot.width, spot.height) == 2.0 * spot.clearance
+  expect spot.clearance >= found.clearance - (call.tolerance + call.resolution_of(spot.polygon))
 
   ceiling = found.clearance + found.gap
-  expect spot.gap >= 0.0 and (spot.clearance + spot.gap).is_near(ceiling, 1e-15 * ceiling)
-  expect (spot.gap <= @tolerance) == (spot.ending == :within_tolerance)
-  expect spot.ending != :out_of_budget or budget - spot.squares_examined < 4
-  expect found.ending != :widened_by_move
+  expect (spot.clearance + spot.gap).is_near(ceiling, 1e-15 * ceiling)
   if spot.ending == :widened_by_move {
-    expect spot.anchor != found.anchor and spot.gap > found.gap
-    expect found.ending != :out_of_budget and budget - spot.squares_examined >= 4
+    expect spot.anchor != found.anchor and spot.gap > found.gap and found.ending != :out_of_budget
   }
 
-  if on.angle != @home() {
-    at_home = Call { ..self, range: Angles.only(@home()), tolerance: 0 }.run(400, false)
-    expect spot.clearance > at_home.spot.clearance
-  }
+  expect on.angle == call.home() or spot.clearance > clearance_at_home(call, 400)
 
   // README.md says why a larger budget may lose more than this otherwise.
-  longer = @run(budget + 200, true)
+  longer = Call { ..centered(call), budget: call.budget + 200 }.run()
   is_alike = longer.spot.polygon == spot.polygon and longer.angle == on.angle
   if is_alike or longer.spot.ending == :within_tolerance {
-    expect longer.spot.clearance >= spot.clearance - (@tolerance + @rounding(longer.spot.polygon))
+    allowed_loss = call.tolerance + call.resolution_of(longer.spot.polygon)
+    expect longer.spot.clearance >= spot.clearance - allowed_loss
   }
 
   if on != off {
-    middle = exact.centroid(@shape[spot.polygon].outline) else panic("it moved to no middle")
+    middle = exact.centroid(call.shape[spot.polygon].outline) else panic("it moved to no middle")
     expect (spot.anchor - middle).max_abs_component() <= 1e-15 * middle.max_abs_component()
   }
 
@@ -126,22 +58,24 @@ fn Call.check(self, budget: Int) -> (Answer, Answer)? {
 const margin = 1e-8
 
 // For such a shape, the model also says when the anchor has to move, and how much room it then has.
-fn Call.check_choice(self, budget: Int) {
-  (off, on) = @check(budget) else return
-  found = off.spot
-  expect on.spot.ending != :out_of_precision or on.spot.gap <= margin
+fn check_choice(call: Call) {
+  (off, on) = check_move(call) else return
+  (found, spot) = (off.spot, on.spot)
+  expect spot.ending != :out_of_precision or spot.gap <= margin
   if on != off {
-    expect not @fits(on, on.spot.anchor, on.spot.clearance + margin)
+    expect not call.fits(spot.polygon, spot.anchor, on.angle, spot.clearance + margin)
     return
   }
 
   // To stay, the middle has to be too small for the tolerance or for its tilt.
-  middle = exact.centroid(@shape[found.polygon].outline) else return
-  var needed = max(found.clearance - @tolerance, 0.0)
-  if off.angle != @home() { needed = max(needed, found.clearance) }
-  expect (found.anchor - middle).length() <= margin or not @fits(off, middle, needed + margin)
+  middle = exact.centroid(call.shape[found.polygon].outline) else return
+  var needed = max(found.clearance - call.tolerance, 0.0)
+  if off.angle != call.home() { needed = max(needed, found.clearance) }
+  expect (found.anchor - middle).length() <= margin
+    or not call.fits(found.polygon, middle, off.angle, needed + margin)
 }
 
+// These are looser than the search's tests draw, since a loose one lets more anchors move.
 fn any_tolerance(edit rng: random.Rng) -> F64 {
   [0.0, 1e-6, 0.1, 0.5, 2.0, F64.infinity()][rng.below(6)]
 }
@@ -149,20 +83,20 @@ fn any_tolerance(edit rng: random.Rng) -> F64 {
 test "the middle is taken just when it should be, in tangled shapes" (seed: u32, budget: u8) {
   var rng = random.new(seed)
   shape = List.filled_by(rng.between(1, 3), _ => samples.tangle(edit rng))
-  any_call(shape, any_tolerance(edit rng), edit rng).check_choice(budget)
+  check_choice(any_call(each(Kind.all), shape, any_tolerance(edit rng), budget, edit rng))
 }
 
 test "the middle is taken just when it should be, in rough parcels" (seed: u32, budget: u8) {
   var rng = random.new(seed)
   shape =
     List.filled_by(rng.between(1, 2), _ => rough_parcel([0.0, 0.1, 3.0][rng.below(3)], edit rng))
-  any_call(shape, any_tolerance(edit rng), edit rng).check_choice(8 * Int(budget))
+  check_choice(any_call(each(Kind.all), shape, any_tolerance(edit rng), 8 * Int(budget), edit rng))
 }
 
 test "a rectangular parcel's label goes to its middle" (seed: u32) {
   var rng = random.new(seed)
   polygon = rough_parcel(0, edit rng)
-  spot = any_call([polygon], 0.1, edit rng).run(1_000_000, true).spot
+  spot = centered(any_call(each(Kind.all), [polygon], 0.1, 1_000_000, edit rng)).run().spot
   expect (spot.anchor - (polygon.outline[0] + polygon.outline[2]) / 2.0).length() <= margin
   expect spot.ending == :within_tolerance
 }
@@ -176,16 +110,16 @@ test "a rectangle's label goes to its middle at any tolerance, budget and place"
   (scale, offset) = [(1.0, 0.0), (1.0, 5400000.1), (1e-100, 0.0), (1e80, -3e85)][rng.below(4)]
   polygon = samples.moved(rough_parcel(0, edit rng), scale, offset)
   tolerance = scale * [0.0, 1e-12, 1e-9, 1e-6][rng.below(4)]
-  call = any_call([polygon], tolerance, edit rng)
-  Answer { spot, angle } = call.run(16 * Int(budget), true)
+  call = any_call(each(Kind.all), [polygon], tolerance, 16 * Int(budget), edit rng)
+  answer = centered(call).run()
   middle = (polygon.outline[0] + polygon.outline[2]) / 2.0
-  expect (spot.anchor - middle).length() <= scale * margin or call.barely_earns(angle, spot)
+  expect (answer.spot.anchor - middle).length() <= scale * margin or barely_earns(call, answer)
 }
 
 // A tilt that's only earned by rounding may not be earned at the middle, and the label then stays.
-fn Call.barely_earns(self, angle: F64, spot: Spot) -> Bool {
-  at_home = Call { ..self, range: Angles.only(@home()), tolerance: 0 }.run(4000, false)
-  angle != @home() and spot.clearance <= at_home.spot.clearance + @rounding(spot.polygon)
+fn barely_earns(call: Call, answer: Answer) -> Bool {
+  rounding = call.resolution_of(answer.spot.polygon)
+  answer.angle != call.home() and answer.spot.clearance <= clearance_at_home(call, 4000) + rounding
 }
 
 test "a rectangle's label stays if its middle would lose a tilt of half a billionth of a degree" {
@@ -197,8 +131,15 @@ test "a rectangle's label stays if its middle would lose a tilt of half a billio
   ])
 
   range = Angles { least: -1e-9, greatest: 0 }
-  call = Call { shape: [Polygon { outline }], figure: :box(vec2(1.0, 0.3)), range, tolerance: 0 }
-  expect call.check(128) is some((off, on)) and on == off and call.barely_earns(on.angle, on.spot)
+  call = Call {
+    shape: [Polygon { outline }],
+    figure: :box(vec2(1.0, 0.3)),
+    range,
+    tolerance: 0,
+    budget: 128,
+  }
+
+  expect check_move(call) is some((off, on)) and on == off and barely_earns(call, on)
 }
 
 test "the rules for the middle hold at the ends of F64's range and precision" (
@@ -208,7 +149,7 @@ test "the rules for the middle hold at the ends of F64's range and precision" (
   var rng = random.new(seed)
   (scale, offset) = samples.any_placing(edit rng)
   shape = [samples.moved(samples.tangle(edit rng), scale, offset)]
-  _ = any_call(shape, scale * any_tolerance(edit rng), edit rng).check(budget)
+  _ = check_move(any_call(each(Kind.all), shape, scale * any_tolerance(edit rng), budget, edit rng))
 }
 
 test "the rules for the middle hold among many holes, and however far they reach" (
@@ -217,5 +158,5 @@ test "the rules for the middle hold among many holes, and however far they reach
 ) {
   var rng = random.new(seed)
   polygon = if rng.chance(0.5) { samples.riddled(edit rng) } else { samples.far_flung(edit rng) }
-  _ = any_call([polygon], any_tolerance(edit rng), edit rng).check(budget)
+  _ = check_move(any_call(each(Kind.all), [polygon], any_tolerance(edit rng), budget, edit rng))
 }
