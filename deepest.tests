@@ -1,7 +1,4 @@
-import random
-import ./tests/cells
 import ./tests/exact
-import ./tests/samples
 import ./tests/shapes { rectangle, ring, round }
 
 fn frame() -> Polygon {
@@ -106,27 +103,6 @@ test "a tolerance of 0 doesn't spend the budget on rounding, far from the origin
   expect spot.ending == :out_of_precision and spot.squares_examined <= 200 and spot.gap < 3e-9
 }
 
-// A triangle's incircle has a formula, so this knows the answer without a search.
-test "a tolerance of 0 ends within rounding of a triangle's incircle, at any scale" (seed: u32) {
-  var rng = random.new(seed)
-  scale = [1.0, 1e-100, 1e80][rng.below(3)]
-  offset = vec2(1.0, -1.0).map(sign => sign * scale * [0.0, 7e3, -5e6, 3e12][rng.below(4)])
-  corners = ring([(0, 0), (4, 1), (1, 3)])
-    .map(corner => (corner + vec2(rng.float(), rng.float())) * scale + offset)
-  (first, second) = (corners[1] - corners[0], corners[2] - corners[0])
-  radius = first.cross(second) / (first.length() + second.length() + (second - first).length())
-  circle = largest_circle([Polygon { outline: corners }], 0, 4000)
-  expect circle.clearance <= radius <= circle.clearance + circle.gap
-
-  figure = samples.any_figure(edit rng)
-  spot = largest([Polygon { outline: corners }], figure, 0, 4000)
-  shorter_side = if figure is :box(sides) { min(sides.x, sides.y) } else { 1.0 }
-
-  // NOTES.md gives these two shares, of the triangle's size and of its coordinates.
-  rounding = (2.1e-14 * 5.0 * scale + 7e-16 * offset.max_abs_component()) / shorter_side
-  expect spot.ending == :out_of_precision and spot.gap <= rounding
-}
-
 test "bad settings are refused" {
   expect largest_circle([frame()], each(-1.0, F64.nan()), 9) fails :bad_tolerance
   expect largest_circle([frame()], 1, each(-1, Int.min_value())) fails :bad_budget
@@ -168,14 +144,6 @@ test "each refusal says why" {
   expect "{Problem.no_interior}".starts_with("the shape has no inside")
 }
 
-test "a shape with room isn't refused because one of its holes is far away" {
-  bow_tie = ring([(0, 0), (4, 4), (0, 4), (4, 0)])
-  var rng = random.new(1)
-  shape = [Polygon { outline: bow_tie, holes: [ring([(1e18, 1e18)])] }]
-  expect largest_circle(shape, 0.01, 100) succeeds
-  check_rules(shape, :circle, 0.01, 100, edit rng)
-}
-
 test "a stray hole far outside an outline doesn't shrink its circle, or its neighbor's" {
   triangle = Polygon { outline: ring([(0, 0), (12, 0), (0, 9)]) }
   var shape = [triangle, Polygon { outline: rectangle(-3, 0, -2, 1) }]
@@ -200,141 +168,4 @@ test "a square isn't refused because a vast hole covers half of it" {
 test "a shape with no inside is refused" {
   expect largest_circle([], 1, 9) fails :no_interior
   expect largest_circle([Polygon { outline: rectangle(0, 0, 5, 0) }], 1, 9) fails :no_interior
-}
-
-// Makes the call that a user would. A box's sides are scaled, since only their ratio should matter.
-fn largest(shape: [Polygon], figure: Figure, tolerance: F64, budget: Int) -> Spot {
-  match figure {
-    :circle => largest_circle(shape, tolerance, budget)
-    :box(sides) => largest_box(shape, 3.0 * sides.x, 3.0 * sides.y, tolerance, budget)
-  }
-}
-
-// What a caller draws has the size of the clearance and the right proportions, and it fits.
-fn check_drawing(polygon: Polygon, figure: Figure, spot: Spot) {
-  expect max(spot.width, spot.height) == 2.0 * spot.clearance
-  match figure {
-    :circle => {
-      expect spot.height == spot.width
-      expect exact.circle_fits(polygon, spot.anchor, spot.width / 2.0)
-    }
-    :box(sides) => {
-      expect (spot.width * sides.y).is_near(spot.height * sides.x, 1e-15 * spot.height * sides.x)
-      expect exact.box_fits(polygon, spot.anchor, spot.width, spot.height)
-    }
-  }
-}
-
-// Checks all the rules for one call, with exact arithmetic. Its rivals are points at random, and
-// the anchor of a longer search.
-fn check_rules(
-  shape: [Polygon],
-  figure: Figure,
-  tolerance: F64,
-  budget: Int,
-  edit rng: random.Rng,
-) {
-  spot = largest(shape, figure, tolerance, budget) catch :no_interior {
-    expect shape.all(polygon => cells.roomy_point(polygon) is none)
-    return
-  }
-
-  expect exact.fits(shape[spot.polygon], figure, spot.clearance, spot.anchor)
-  check_drawing(shape[spot.polygon], figure, spot)
-  expect spot.squares_examined <= budget
-  expect spot.gap >= 0.0 and (spot.gap <= tolerance) == (spot.ending == :within_tolerance)
-
-  longer = largest(shape, figure, 0, budget + 400)
-  expect longer.clearance >= spot.clearance and longer.gap <= spot.gap
-  expect not exact.fits(shape[longer.polygon], figure, spot.clearance + spot.gap, longer.anchor)
-  for polygon in shape {
-    bounds = plane.Rect.around(polygon.outline)
-    for _ in 0..8 {
-      rival = bounds.low + (bounds.high - bounds.low) * vec2(rng.float(), rng.float())
-      expect not exact.fits(polygon, figure, spot.clearance + spot.gap, rival)
-    }
-  }
-}
-
-fn check_tangles(seed: u32, budget: Int) {
-  var rng = random.new(seed)
-  shape = List.filled_by(rng.between(1, 3), _ => samples.tangle(edit rng))
-  tolerance = [0.0, 1e-6, 0.01, 0.5][rng.below(4)]
-  check_rules(shape, samples.any_figure(edit rng), tolerance, budget, edit rng)
-}
-
-test "the rules hold for tangled shapes, at any budget" (seed: u32, budget: u8) {
-  check_tangles(seed, budget)
-}
-
-// The rivals here are each polygon's own best spot.
-test "the rules hold for many polygons, and none has a spot that beats the gap" (
-  seed: u32,
-  budget: u8,
-) {
-  var rng = random.new(seed)
-  shape = List.filled_by(rng.between(4, 12), _ => {
-    samples.moved(samples.tangle(edit rng, max_vertices: 5), 0.5 + rng.float(), 0)
-  })
-
-  figure = samples.any_figure(edit rng)
-  check_rules(shape, figure, 0.01, budget, edit rng)
-  spot = largest(shape, figure, 0.01, budget) catch :no_interior { return }
-  for polygon in shape {
-    alone = largest([polygon], figure, 0.001, 100) catch :no_interior {
-      expect cells.roomy_point(polygon) is none
-      continue
-    }
-
-    expect not exact.fits(polygon, figure, spot.clearance + spot.gap, alone.anchor)
-  }
-}
-
-test "the rules hold among many holes" (seed: u32, budget: u8) {
-  var rng = random.new(seed)
-  check_rules([samples.riddled(edit rng)], samples.any_figure(edit rng), 0.01, budget, edit rng)
-}
-
-test "the rules hold however far the holes reach" (seed: u32, budget: u8) {
-  var rng = random.new(seed)
-  shape = List.filled_by(rng.between(1, 2), _ => samples.far_flung(edit rng))
-  check_rules(shape, samples.any_figure(edit rng), 0.01, budget, edit rng)
-}
-
-test "holes that lie wholly to one side of their outline change nothing" (seed: u32, budget: u8) {
-  var rng = random.new(seed)
-  plain = List.filled_by(rng.between(1, 3), _ => samples.tangle(edit rng))
-  figure = samples.any_figure(edit rng)
-  var littered = copy plain
-  for edit polygon in littered {
-    side = ring([(1, 0), (-1, 0), (0, 1), (0, -1), (1, -1)])[rng.below(5)]
-    offset = side * [9.0, 1e7, 1e18, 1e100][rng.below(4)]
-    stray = samples.tangle(edit rng).outline.map(point => point + offset)
-    polygon.holes.insert(rng.below(polygon.holes.size + 1), stray)
-  }
-
-  spot = largest(plain, figure, 1e-6, budget) catch :no_interior {
-    expect largest(littered, figure, 1e-6, budget) fails :no_interior
-    return
-  }
-
-  expect largest(littered, figure, 1e-6, budget) == spot
-}
-
-test "a longer search is no worse when many squares tie" { check_tangles(131075, 40) }
-
-test "the rules hold at the ends of F64's range and precision" (seed: u32) {
-  var rng = random.new(seed)
-  (scale, offset) = samples.any_placing(edit rng)
-  shape = [samples.moved(samples.tangle(edit rng), scale, offset)]
-  figures = [samples.any_figure(edit rng), :box(vec2(1.0, 1e-9)), :box(vec2(1e-100, 1.0))]
-  check_rules(shape, figures[rng.below(3)], scale / 1000.0, 200, edit rng)
-}
-
-test "the rules hold when one polygon mixes huge and tiny coordinates" (seed: u32) {
-  var rng = random.new(seed)
-  palette = samples.any_palette(edit rng)
-  shape = List.filled_by(rng.between(1, 2), _ => samples.scrambled(edit rng, palette))
-  figures = [samples.any_figure(edit rng), :box(vec2(1.0, 1e-9)), :box(vec2(1e-99, 1.0))]
-  check_rules(shape, figures[rng.below(3)], 0, 40, edit rng)
 }

@@ -152,11 +152,14 @@ test "the rules for the middle hold at the ends of F64's range and precision" (
   _ = check_move(any_call(each(Kind.all), shape, scale * any_tolerance(edit rng), budget, edit rng))
 }
 
-test "the rules for the middle hold among many holes, and however far they reach" (
-  seed: u32,
-  budget: u8,
-) {
+test "the rules for the middle hold among many holes" (seed: u32, budget: u8) {
   var rng = random.new(seed)
-  polygon = if rng.chance(0.5) { samples.riddled(edit rng) } else { samples.far_flung(edit rng) }
-  _ = check_move(any_call(each(Kind.all), [polygon], any_tolerance(edit rng), budget, edit rng))
+  shape = [samples.riddled(edit rng)]
+  _ = check_move(any_call(each(Kind.all), shape, any_tolerance(edit rng), budget, edit rng))
+}
+
+test "the rules for the middle hold however far the holes reach" (seed: u32, budget: u8) {
+  var rng = random.new(seed)
+  shape = [samples.far_flung(edit rng)]
+  _ = check_move(any_call(each(Kind.all), shape, any_tolerance(edit rng), budget, edit rng))
 }

@@ -148,3 +148,15 @@ test "a parcel that's only roughly a rectangle is cheap, even at a fine toleranc
   shape = [shapes.rough_parcel(1, edit rng)]
   expect label(shape, tolerance: 1e-4, budget: 20_000).ending == :within_tolerance
 }
+
+// The parcel holds a turned label of 40. Beside it is a level strip that just beats that, ties with
+// it or just loses, and the tolerance may be the very difference.
+test "a near tie between a level label and a turned one is settled, and a true tie stays level" {
+  level_best = each(40.5, 40.0, 40.0 - 1e-6, 39.5)
+  tolerance = each(0.0, 1e-9, 0.5)
+  strip = Polygon { outline: rectangle(100, 0, 200, level_best / 4.0) }
+  spot = label([parcel(), strip], tolerance: tolerance, budget: 20_000)
+  expect spot.ending == if tolerance == 0.0 { :out_of_precision } else { :within_tolerance }
+  expect spot.angle == 0.0 or spot.clearance > level_best
+  expect spot.clearance >= max(level_best, 40.0) - max(tolerance, 1e-9)
+}
