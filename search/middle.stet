@@ -23,13 +23,12 @@ pub fn prefer(
 
   claim identical(result, old found)
     or result.ending != :out_of_precision
-    or result.gap <= old found.resolution
-    or result.gap <= region.resolution()
+    or is_only_rounding(result.gap, old found, region)
 
   // The move only takes the blame for a gap that's more than rounding.
   claim identical(result, old found)
     or result.ending != :widened_by_move
-    or not (result.gap <= old found.resolution or result.gap <= region.resolution())
+    or not is_only_rounding(result.gap, old found, region)
 
   // Nothing else holds the anchor back.
   claim if region.candidate_at(middle, old found.best.angle) returns some(best) {
@@ -47,7 +46,7 @@ pub fn prefer(
   if best.angle != region.range.home() and best.clearance <= found.home.ceiling() { return found }
 
   gap = max(found.ceiling, best.clearance) - best.clearance
-  is_rounding = gap <= found.resolution or gap <= region.resolution()
+  is_rounding = (found.resolution is some(limit) and gap <= limit) or gap <= region.resolution()
   ending = ending_for(gap, tolerance, is_rounding, budget - found.squares_examined)
   Outcome { ..found, best, gap, ending }
 }
@@ -71,6 +70,11 @@ pub spec fn is_fair_move(
     and (moved.ending != :out_of_budget or budget - moved.squares_examined < 4)
     and (moved.ending != :widened_by_move or budget - moved.squares_examined >= 4)
     and (moved.best.angle == region.range.home() or moved.best.clearance > found.home.ceiling())
+}
+
+// The gap is within the winner's resolution, or the one that stopped the search.
+spec fn is_only_rounding(gap: F64, found: Outcome, region: Region) -> Bool {
+  gap <= region.resolution() or (found.resolution is some(resolution) and gap <= resolution)
 }
 
 // The search's gap and the cost of moving add up, so a search with this gap might have gone on.

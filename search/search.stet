@@ -27,18 +27,32 @@ pub data Outcome {
   ending: Ending,
   // No spot has more clearance than this. The gap is its lead over the best.
   ceiling: Ceiling,
-  // The resolution that stopped the search, or 0 if none did.
-  resolution: F64,
+  // The resolution that stopped the search, if one did.
+  resolution: F64?,
   // What was known of the home angle at the end.
   home: Frontier,
 }
+
+type Search {
+  // Its squares are at all of the allowed angles, and its best candidate is the answer so far.
+  frontier: Frontier,
+  // Its squares are at the home angle alone. It has none if no other angle is allowed.
+  home: Frontier,
+  leader: Candidate,
+}
+  claim identical(@home.angles, Angles.only(@frontier.angles.home()))
+  claim @home.best.angle == @frontier.angles.home()
+  claim @frontier.angles.holds(@leader.angle) and @frontier.angles.holds(@frontier.best.angle)
+
+  // A turned answer has earned its tilt.
+  claim @frontier.best.angle == @frontier.angles.home()
+    or @frontier.best.clearance > @home.ceiling()
 
 pub fn run(regions: [Region], range: Angles, tolerance: F64, budget: Int) -> Outcome {
   require not regions.is_empty(), tolerance >= 0.0, budget >= 0
   proved require every region in regions { identical(region.range, range) }
 
   claim result.squares_examined <= budget
-  claim Region.examine.calls.size <= budget
   claim Region.examine.calls.size == result.squares_examined
   claim if result.ending == :out_of_budget { budget - result.squares_examined < 4 }
   claim (result.ending == :within_tolerance) == (result.gap <= tolerance)
@@ -49,10 +63,8 @@ pub fn run(regions: [Region], range: Angles, tolerance: F64, budget: Int) -> Out
   claim any region in regions { region.vouches_for(result.best) }
 
   // It never splits a square whose lead is only rounding, and never blames rounding for more.
-  claim before advance(frontier, _, _, region, _) {
-    frontier.most_promising() is some(square)
-      and not (frontier.lead_of(square.ceiling) <= region.resolution())
-  }
+  claim before Search.split_at_home(search, region, _) { search.has_real_lead(region) }
+  claim before Search.split_at_any_angle(search, region, _) { search.has_real_lead(region) }
 
   claim before split(frontier, region, square, _) {
     if identical(frontier.angles, range) {
@@ -65,7 +77,9 @@ pub fn run(regions: [Region], range: Angles, tolerance: F64, budget: Int) -> Out
   }
 
   claim if result.ending == :out_of_precision {
-    result.gap <= result.resolution and any region in regions { result.gap <= region.resolution() }
+    result.resolution is some(resolution)
+      and result.gap <= resolution
+      and any region in regions { result.gap <= region.resolution() }
   }
 
   // The gap speaks for every point of every region, and is measured from the spot that's returned.
@@ -76,41 +90,33 @@ pub fn run(regions: [Region], range: Angles, tolerance: F64, budget: Int) -> Out
       and identical(frontier.ceiling(), result.ceiling)
   }
 
-  claim result.resolution == 0.0
-    or any region in regions { identical(result.resolution, region.resolution()) }
+  claim if result.resolution is some(resolution) {
+    any region in regions { identical(resolution, region.resolution()) }
+  }
 
   // The angle is allowed. If it isn't the home angle, the box beats the ceiling of a frontier that
   // covers every point of every region at the home angle.
   claim range.holds(result.best.angle)
   claim result.best.angle == range.home() or beats_home(result.best, result.home, regions, range)
 
-  var leader = best_start(regions), squares_examined = 0, ending = Ending.within_tolerance
-  var frontier = cover(regions, range, leader, tolerance), resolution = 0.0
-
-  // A turned box may win by less than the tolerance, so the home angle's search has none.
-  var home = Frontier.new(Angles.only(range.home()), leader, 0)
-  if not range.is_fixed() { home = cover(regions, home.angles, leader, 0) }
-
-  while frontier.most_promising() is some(square) {
+  var search = Search.new(regions, range, tolerance), squares_examined = 0
+  var ending = Ending.within_tolerance, resolution: F64? = none
+  while search.frontier.most_promising() is some(square) {
     // Splitting and discarding lose no point, so the gap speaks for all of them at the end.
-    invariant covers_all(frontier, regions, range)
-    invariant identical(frontier.angles, range)
-      and identical(home.angles, Angles.only(range.home()))
+    invariant covers_all(search.frontier, regions, range)
+    invariant identical(search.frontier.angles, range)
     invariant if range.is_fixed() {
-      home.next_square() is none
+      search.home.next_square() is none
     } else {
-      covers_all(home, regions, home.angles)
+      covers_all(search.home, regions, search.home.angles)
     }
 
-    invariant range.holds(leader.angle) and range.holds(frontier.best.angle)
-    invariant home.best.angle == range.home()
-    invariant frontier.best.angle == range.home() or frontier.best.clearance > home.ceiling()
-    invariant any region in regions { region.vouches_for(leader) }
-    invariant any region in regions { region.vouches_for(home.best) }
+    invariant any region in regions { region.vouches_for(search.leader) }
+    invariant any region in regions { region.vouches_for(search.home.best) }
 
-    rival = rival_at_home(home, frontier.best, square.ceiling - leader.clearance)
+    rival = search.rival_at_home(square)
     region = regions[(rival else square).region]
-    if frontier.lead_of(square.ceiling) <= region.resolution() {
+    if search.frontier.lead_of(square.ceiling) <= region.resolution() {
       ending = :out_of_precision
       resolution = region.resolution()
       break
@@ -121,10 +127,17 @@ pub fn run(regions: [Region], range: Angles, tolerance: F64, budget: Int) -> Out
       break
     }
 
-    advance(edit frontier, edit home, edit leader, region, rival is not none)
+    if rival is some(home_square) {
+      search.split_at_home(region, home_square)
+    } else {
+      search.split_at_any_angle(region, square)
+    }
+
+    search.promote_leader()
     squares_examined += 4
   }
 
+  Search { frontier, home, .. } = take search
   Outcome {
     best: frontier.best,
     gap: frontier.gap(),
@@ -136,70 +149,88 @@ pub fn run(regions: [Region], range: Angles, tolerance: F64, budget: Int) -> Out
   }
 }
 
+// Some square leads the answer by more than the tolerance, and by more than this region's rounding.
+spec fn Search.has_real_lead(self, region: Region) -> Bool {
+  @frontier.most_promising() is some(square)
+    and not (@frontier.lead_of(square.ceiling) <= region.resolution())
+}
+
 spec fn beats_home(best: Candidate, home: Frontier, regions: [Region], range: Angles) -> Bool {
   covers_all(home, regions, Angles.only(range.home())) and best.clearance > home.ceiling()
 }
 
-// Splits the most promising square of one of the frontiers, and updates the leader and the answer.
-fn advance(
-  edit frontier: Frontier,
-  edit home: Frontier,
-  edit leader: Candidate,
-  region: Region,
-  is_home_next: Bool,
-) {
-  proved require home.angles.is_fixed()
-    and home.best.angle == home.angles.least
-    and frontier.angles.includes(home.angles)
-  proved require frontier.angles.holds(leader.angle) and frontier.angles.holds(frontier.best.angle)
-  proved require identical(region.range, frontier.angles)
-  proved require frontier.best.angle == home.angles.least
-    or (frontier.best.clearance > home.ceiling() and not is_home_next)
+fn Search.new(regions: [Region], range: Angles, tolerance: F64) -> Search {
+  proved require every region in regions { identical(region.range, range) }
 
-  claim Region.examine.calls.size == 4
-  claim identical(frontier.angles, old frontier.angles) and identical(home.angles, old home.angles)
-  claim identical(frontier.tolerance, old frontier.tolerance)
-  claim is_home_next or identical(home, old home)
-  claim home.best.angle == home.angles.least
-  claim frontier.angles.holds(leader.angle) and frontier.angles.holds(frontier.best.angle)
-  claim frontier.best.angle == home.angles.least or frontier.best.clearance > home.ceiling()
-  claim identical(home.best, old home.best) or region.vouches_for(home.best)
-  claim identical(leader, old leader) or identical(leader, home.best) or region.vouches_for(leader)
-  claim identical(frontier.best, old frontier.best)
-    or identical(frontier.best, home.best)
-    or identical(frontier.best, leader)
-  claim every place: Place {
-    if (old frontier).covers(place) { frontier.covers(place) }
-  }
+  leader = best_start(regions)
+  frontier = cover(regions, range, leader, tolerance)
 
-  claim every place: Place {
-    if (old home).covers(place) { home.covers(place) }
-  }
-
-  if is_home_next {
-    square = home.next_square() else panic("a rival is an open square")
-    found = split(edit home, region, square, home.best)
-    home.offer(found)
-    frontier.offer(home.best)
-    if home.best.clearance > leader.clearance { leader = home.best }
-  } else {
-    square = frontier.next_square() else panic("the search isn't finished")
-    leader = split(edit frontier, region, square, leader)
-  }
-
-  if leader.angle == home.best.angle or leader.clearance > home.ceiling() { frontier.offer(leader) }
+  // A turned box may win by less than the tolerance, so the home angle's search has none.
+  var home = Frontier.new(Angles.only(range.home()), leader, 0)
+  if not range.is_fixed() { home = cover(regions, home.angles, leader, 0) }
+  Search { frontier, home, leader }
 }
 
-// Returns the home angle's most promising square, if it leads the answer by at least `lead`. So
-// the search with more doubt goes next, and neither can starve the other.
-fn rival_at_home(home: Frontier, answer: Candidate, lead: F64) -> Square? {
-  claim if result is not none {
-    home.next_square() is not none and not (answer.clearance > home.ceiling())
+// Returns the home angle's most promising square, if it leads the answer by at least as much as
+// `square` leads the leader. So the search with more doubt goes next, and neither can starve the
+// other.
+fn Search.rival_at_home(self, square: Square) -> Square? {
+  claim if result is some(rival) {
+    identical(@home.next_square(), some(rival)) and not (@frontier.best.clearance > @home.ceiling())
   }
 
-  square = try home.most_promising()
-  if answer.clearance > home.ceiling() { return none }
-  if square.ceiling - answer.clearance >= lead { square } else { none }
+  rival = try @home.most_promising()
+  if @frontier.best.clearance > @home.ceiling() { return none }
+  if @frontier.lead_of(rival.ceiling) >= square.ceiling - @leader.clearance { rival } else { none }
+}
+
+// A spot at the home angle has no tilt to earn, so it can be the answer at once.
+fn Search.split_at_home(edit self, region: Region, square: Square) {
+  proved require identical(@home.next_square(), some(square))
+  proved require identical(region.range, @frontier.angles)
+  proved require not (@frontier.best.clearance > @home.ceiling())
+
+  claim Region.examine.calls.size == 4
+  claim @goes_on_from(old self, region)
+
+  found = split(edit @home, region, square, @home.best)
+  @home.offer(found)
+  @frontier.offer(@home.best)
+  if @home.best.clearance > @leader.clearance { @leader = @home.best }
+}
+
+fn Search.split_at_any_angle(edit self, region: Region, square: Square) {
+  proved require identical(@frontier.next_square(), some(square))
+  proved require identical(region.range, @frontier.angles)
+
+  claim Region.examine.calls.size == 4
+  claim @goes_on_from(old self, region) and identical(@home, old @home)
+
+  @leader = split(edit @frontier, region, square, @leader)
+}
+
+// The settings are the same, no place is lost, and any new candidate was measured in this region.
+spec fn Search.goes_on_from(self, before: Search, region: Region) -> Bool {
+  identical(@frontier.angles, before.frontier.angles)
+    and identical(@frontier.tolerance, before.frontier.tolerance)
+    and (identical(@home.best, before.home.best) or region.vouches_for(@home.best))
+    and (identical(@leader, before.leader)
+      or identical(@leader, @home.best)
+      or region.vouches_for(@leader))
+    and (identical(@frontier.best, before.frontier.best) or identical(@frontier.best, @home.best))
+    and (every place: Place {
+      if before.frontier.covers(place) { @frontier.covers(place) }
+    })
+    and every place: Place {
+      if before.home.covers(place) { @home.covers(place) }
+    }
+}
+
+// Makes the leader the answer, unless it's turned and a box at the home angle might match it.
+fn Search.promote_leader(edit self) {
+  if @leader.angle == @home.best.angle or @leader.clearance > @home.ceiling() {
+    @frontier.offer(@leader)
+  }
 }
 
 spec fn covers_all(frontier: Frontier, regions: [Region], angles: Angles) -> Bool {
