@@ -52,7 +52,7 @@ fn area_noise(edge: Edge) -> F64 {
 data Scale { x: Int, y: Int }
 
 fn Scale.to_fit(bounds: Rect) -> Scale {
-  farthest = bounds.low.abs().max(bounds.high.abs())
+  farthest = bounds.farthest()
   Scale { x: -farthest.x.frexp().1, y: -farthest.y.frexp().1 }
 }
 

@@ -18,6 +18,11 @@ pub spec fn Figure.is_sound(self) -> Bool {
   }
 }
 
+// The width and height of the figure when the longer one is 1.
+pub fn Figure.sides(self) -> Point {
+  if self is :box(sides) { sides } else { vec2(1.0, 1.0) }
+}
+
 // The width and height of the figure when it has this size.
 pub fn Figure.extent(self, size: F64) -> Point {
   match self {
@@ -34,7 +39,7 @@ pub fn Figure.square_over(self, bounds: Rect) -> Rect {
     result.high.x >= bounds.high.x and result.high.y >= bounds.high.y
   }
 
-  sides = @extent(0.5)
+  sides = @sides()
   size = sides * (bounds.size() / sides).max_abs_component()
   Rect { low: bounds.low, high: bounds.high.max(bounds.low + size) }
 }

@@ -77,6 +77,13 @@ pub fn Rect.size(self) -> Point { @high - @low }
 // The length of the longer side.
 pub fn Rect.span(self) -> F64 { @size().max_abs_component() }
 
+// How far a point of it can be from its center, along each axis. The center is rounded, so this may
+// be more than half of the size.
+pub fn Rect.reach(self) -> Point { (@high - @center()).max(@center() - @low) }
+
+// How far a point of it can be from the origin, along each axis.
+pub fn Rect.farthest(self) -> Point { @low.abs().max(@high.abs()) }
+
 pub fn Rect.corners(self) -> [Point; 4] {
   [@low, Point { x: @high.x, y: @low.y }, Point { x: @low.x, y: @high.y }, @high]
 }

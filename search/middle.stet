@@ -31,14 +31,14 @@ pub fn prefer(
     or not is_only_rounding(result.gap, old found, region)
 
   // Nothing else holds the anchor back.
-  claim if region.candidate_at(middle, old found.best.angle) returns some(best) {
+  claim if region.try_point(middle, old found.best.angle) returns some(best) {
     if best.clearance >= old found.best.clearance - (tolerance + region.resolution())
         and (best.angle == region.range.home() or best.clearance > (old found).home.ceiling()) {
       identical(result.best, best)
     }
   }
 
-  best = region.candidate_at(middle, found.best.angle) else return found
+  best = region.try_point(middle, found.best.angle) else return found
   is_about_as_good = best.clearance >= found.best.clearance - (tolerance + region.resolution())
   if not is_about_as_good { return found }
 

@@ -54,13 +54,13 @@ pub spec fn Region.vouches_for(self, candidate: Candidate) -> Bool {
   opaque
 
   if @range.is_level() {
-    candidate.angle == 0.0 and @measures(candidate, @figure)
+    candidate.angle == 0.0 and @agrees_with_tree(candidate, @figure)
   } else {
-    @measures(candidate, TurnedBox.new(@sides(), candidate.angle))
+    @agrees_with_tree(candidate, TurnedBox.new(@figure.sides(), candidate.angle))
   }
 }
 
-spec fn Region.measures(self, candidate: Candidate, figure: any Measure) -> Bool {
+spec fn Region.agrees_with_tree(self, candidate: Candidate, figure: any Measure) -> Bool {
   candidate.polygon == @polygon
     and if @tree.nearest(candidate.anchor, figure) returns nearest {
       candidate.clearance == max(nearest.distance - @rounding_error, 0.0)
@@ -90,7 +90,7 @@ pub fn Region.of(polygons: [Polygon], polygon: Size, figure: Figure, range: Angl
   rounding_error = if range.is_level() {
     figure.rounding_error(area)
   } else {
-    turned.rounding_error(figure.extent(0.5), area)
+    turned.rounding_error(figure.sides(), area)
   }
 
   Region { polygon, figure, range, tree, start, rounding_error }
@@ -123,7 +123,7 @@ pub fn Region.resolution(self) -> F64 {
   claim if @figure.is_sound() and 1e-20 <= farthest <= 1e25 { result >= F64.epsilon() * farthest }
 
   if not @range.is_level() { return @turned_resolution() }
-  magnitude = @cover().low.abs().max(@cover().high.abs())
+  magnitude = @cover().farthest()
   prove if farthest <= 1e25 {
     0.0 <= magnitude.x <= farthest
       and 0.0 <= magnitude.y <= farthest
@@ -145,14 +145,14 @@ proof fn outweighs_spacing(coordinate: F64, length: F64, error: Allowance) {
 }
 
 pub fn Region.first_candidate(self) -> Candidate {
-  claim @vouches_for(result)
-  claim result.angle == @range.home()
+  claim @vouches_for(result) and result.polygon == @polygon
+  claim identical(result.anchor, @start) and identical(result.angle, @range.home())
 
-  @measure(@start, @range.home())
+  @candidate(@start, @range.home(), @distance_to_edges(@start, @range.home()))
 }
 
 // Measures one point, at one angle. Returns none unless it's strictly inside the polygon.
-pub fn Region.candidate_at(self, anchor: Point, angle: Angle) -> Candidate? {
+pub fn Region.try_point(self, anchor: Point, angle: Angle) -> Candidate? {
   proved require @range.holds(angle)
 
   claim if result is some(found) {
@@ -162,22 +162,16 @@ pub fn Region.candidate_at(self, anchor: Point, angle: Angle) -> Candidate? {
       and identical(found.angle, angle)
   }
 
-  if @tree.contains(anchor) { @measure(anchor, angle) } else { none }
+  if not @tree.contains(anchor) { return none }
+  @candidate(anchor, angle, @distance_to_edges(anchor, angle))
 }
 
-fn Region.measure(self, anchor: Point, angle: Angle) -> Candidate {
-  proved require @range.holds(angle)
-
-  claim @vouches_for(result) and result.polygon == @polygon
-  claim identical(result.anchor, anchor) and identical(result.angle, angle)
-
-  if @range.is_level() {
-    return @candidate(anchor, angle, @tree.nearest(anchor, @figure).distance)
-  }
-
-  @candidate(anchor, angle, @tree.nearest(anchor, TurnedBox.new(@sides(), angle)).distance)
+fn Region.distance_to_edges(self, point: Point, angle: Angle) -> F64 {
+  if @range.is_level() { return @tree.nearest(point, @figure).distance }
+  @tree.nearest(point, TurnedBox.new(@figure.sides(), angle)).distance
 }
 
+// Every candidate is made here, so that each clearance is rounded down.
 fn Region.candidate(self, anchor: Point, angle: Angle, distance: F64) -> Candidate {
   Candidate { polygon: @polygon, anchor, angle, clearance: max(distance - @rounding_error, 0.0) }
 }
@@ -197,13 +191,15 @@ pub fn Region.examine(self, square: Rect, angles: Angles, to_beat: F64) -> Findi
 }
 
 fn Region.examine_level(self, square: Rect, to_beat: F64) -> Finding {
-  claim if result.candidate is some(found) { found.angle == 0.0 and @measures(found, @figure) }
+  claim if result.candidate is some(found) {
+    found.angle == 0.0 and @agrees_with_tree(found, @figure)
+  }
 
   center = square.center()
   nearest = @tree.nearest(center, @figure)
 
   // Clearance can't grow faster than a point moves.
-  reach = @figure.length_of((square.high - center).max(center - square.low)) + @rounding_error
+  reach = @figure.length_of(square.reach()) + @rounding_error
   if reach + nearest.distance <= to_beat {
     return Finding { ceiling: reach + nearest.distance, candidate: none }
   }
@@ -216,7 +212,7 @@ fn Region.examine_level(self, square: Rect, to_beat: F64) -> Finding {
   ridge = @ridge_across(square, @figure, nearest)
   Finding {
     ceiling: min(ceiling, ridge.ceiling),
-    candidate: @candidate_above(max(to_beat, candidate?.clearance else 0.0), ridge, @figure, 0)
+    candidate: @try_crest(max(to_beat, candidate?.clearance else 0.0), ridge, @figure, 0)
       else candidate,
   }
 }
@@ -266,14 +262,16 @@ fn distances(figure: any Measure, corners: [Point; 4], edge: Edge) -> [F64; 4] {
 }
 
 // Returns the ridge's crest, if it's inside and has more than this clearance.
-fn Region.candidate_above(
+fn Region.try_crest(
   self,
   clearance: F64,
   ridge: Ridge,
   figure: any Measure,
   angle: Angle,
 ) -> Candidate? {
-  claim if result is some(found) { identical(found.angle, angle) and @measures(found, figure) }
+  claim if result is some(found) {
+    identical(found.angle, angle) and @agrees_with_tree(found, figure)
+  }
 
   if ridge.height - @rounding_error <= clearance { return none }
   candidate = @candidate(ridge.crest, angle, @tree.nearest(ridge.crest, figure).distance)

@@ -5,11 +5,12 @@ part of region
 // The box is measured at the middle angle, and the edges that it meets there bound the whole span.
 fn Region.examine_turned(self, square: Rect, angles: Angles, to_beat: F64) -> Finding {
   claim if result.candidate is some(found) {
-    angles.holds(found.angle) and @measures(found, TurnedBox.new(@sides(), found.angle))
+    angles.holds(found.angle)
+      and @agrees_with_tree(found, TurnedBox.new(@figure.sides(), found.angle))
   }
 
   (center, angle) = (square.center(), angles.middle())
-  box = TurnedBox.new(@sides(), angle)
+  box = TurnedBox.new(@figure.sides(), angle)
   is_inside = @tree.contains(center)
   limit = if is_inside { F64.infinity() } else { @ceiling_from_outside(square) }
   if limit <= to_beat { return Finding { ceiling: limit, candidate: none } }
@@ -17,8 +18,7 @@ fn Region.examine_turned(self, square: Rect, angles: Angles, to_beat: F64) -> Fi
   nearest = @tree.nearest(center, box)
   central: Candidate? = if is_inside { @candidate(center, angle, nearest.distance) } else { none }
   ridge = @ridge_across(square, box, nearest)
-  candidate =
-    @candidate_above(max(to_beat, central?.clearance else 0.0), ridge, box, angle) else central
+  candidate = @try_crest(max(to_beat, central?.clearance else 0.0), ridge, box, angle) else central
 
   at_middle = min(limit, ridge.ceiling)
   var ceiling = at_middle
@@ -40,7 +40,7 @@ fn Region.examine_turned(self, square: Rect, angles: Angles, to_beat: F64) -> Fi
 // and y for the opposite one. The distances at any other point and angle are at most some weighted
 // mean of those pairs, and the clearance is at most the smaller distance.
 fn Region.swept_ceiling(self, square: Rect, angles: Angles, near: Edge, opposite: Edge) -> F64 {
-  sweep = Sweep.new(@sides(), angles)
+  sweep = Sweep.new(@figure.sides(), angles)
   var pairs = [vec2(0.0, 0.0); 8]
   for index, corner in square.corners() {
     (to_near, to_opposite) =
@@ -73,6 +73,12 @@ fn best_compromise(pairs: [Point]) -> F64 {
 // How much farther a corner is pushed than it can move, to allow for a shore that slants.
 const overshoot = 1.3
 
+// A corner moves along an arc within the span, and shifts within the square. Cutting the longer of
+// the two tightens the ceiling most, so the span is cut once the arc is this many times the shift.
+// The weight is a rule of thumb, and any value gives true ceilings. From 0.5 to 2, a lake or a
+// coast takes a similar number of squares, but each value finds its own spot.
+const arc_per_shift = 1.5
+
 // A long box can slip past any one short edge, so along a shore the edges give high ceilings. This
 // grows the box beyond the nearest edge, and to at least `best`. If its corner is then too far
 // outside for any move in the square or the span to bring it back, that size is a ceiling.
@@ -89,7 +95,7 @@ fn Region.overhang(
   swing = max(angles.greatest - angles.middle(), angles.middle() - angles.least).to_radians()
   if swing * overshoot >= 1.0 { return none }
 
-  (center, shift) = (square.center(), reach_of(square))
+  (center, shift) = (square.center(), square.reach().length())
   arm = box.corner_toward(center, nearest.edge)
   needed = (nearest.distance + overshoot * shift / arm.length()) / (1.0 - overshoot * swing)
   size = max(best, needed)
@@ -100,19 +106,15 @@ fn Region.overhang(
   arc = size * arm.length() * swing
   play = shift + arc + (corner - center - arm * size).length() + @rounding_error
   if @tree.contains(corner) or @tree.nearest(corner, Figure.circle).distance <= play { return none }
-  Finding { ceiling: size, candidate: none, cut: if arc > 1.5 * shift { :angles } else { :bounds } }
-}
-
-// How far a point of the square can be from its center.
-fn reach_of(square: Rect) -> F64 {
-  (square.high - square.center()).max(square.center() - square.low).length()
+  cut: Cut = if arc > arc_per_shift * shift { :angles } else { :bounds }
+  Finding { ceiling: size, candidate: none, cut }
 }
 
 // At any angle, a box holds the circle that's as wide as its shorter side. If a square's center is
 // outside the polygon, only what's left of the square beyond the nearest edge has room for one.
 fn Region.ceiling_from_outside(self, square: Rect) -> F64 {
-  radius = reach_of(square) - @tree.nearest(square.center(), Figure.circle).distance
-  radius / min(@sides().x, @sides().y) + @rounding_error
+  radius = square.reach().length() - @tree.nearest(square.center(), Figure.circle).distance
+  radius / min(@figure.sides().x, @figure.sides().y) + @rounding_error
 }
 
 // The outline's bounds have to hold the box's shorter side, and a circle round it the diagonal.
@@ -126,18 +128,14 @@ fn Region.ceiling_at_any_angle(self) -> F64 {
     }
   })
 
-  (room, sides) = (bounds.size() / 2.0, @sides())
+  (room, sides) = (bounds.size() / 2.0, @figure.sides())
   min(min(room.x, room.y) / min(sides.x, sides.y), radius / sides.length()) + @rounding_error
 }
 
 // A gap may be shared between the home angle's squares and the others, and a square's lead between
 // its bounds and its angles. So this is four times what rounding can hide from one kind of cut.
 fn Region.turned_resolution(self) -> F64 {
-  farthest = max(@cover().low.max_abs_component(), @cover().high.max_abs_component())
-  spacing = F64.epsilon() * farthest / min(@sides().x, @sides().y)
+  farthest = @cover().farthest().max_abs_component()
+  spacing = F64.epsilon() * farthest / min(@figure.sides().x, @figure.sides().y)
   16.0 * @rounding_error + 11.0 * spacing
-}
-
-fn Region.sides(self) -> Point {
-  if @figure is :box(sides) { sides } else { vec2(1.0, 1.0) }
 }
