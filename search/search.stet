@@ -280,15 +280,11 @@ fn cover(regions: [Region], angles: Angles, first: Candidate, tolerance: F64) ->
 // Returns the best candidate in the square's parts, or `to_beat` if none is better.
 fn split(edit frontier: Frontier, region: Region, square: Square, to_beat: Candidate) -> Candidate {
   proved require identical(frontier.next_square(), some(square))
+  proved require region.range.includes(frontier.angles)
 
   claim Region.examine.calls.size == 4
-  claim identical(result, to_beat) or region.vouches_for(result)
   claim identical(result, to_beat)
-    or if region.range.is_level() {
-      result.angle == 0.0
-    } else {
-      frontier.angles.holds(result.angle)
-    }
+    or (region.vouches_for(result) and frontier.angles.holds(result.angle))
 
   claim every place: Place {
     if (old frontier).covers(place) { frontier.covers(place) }

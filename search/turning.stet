@@ -2,6 +2,45 @@
 
 part of region
 
+// No stretching suits a box at every angle, so it gets true squares, as a circle does.
+fn turning_limits(tree: EdgeTree, figure: Figure) -> Limits {
+  claim if figure.is_sound() { result.allow_for_spacing() }
+
+  (cover, sides) = (Figure.circle.square_over(tree.outline_bounds), figure.sides())
+  rounding_error: Allowance = turned.rounding_error(sides, cover.union(tree.bounds()))
+  ceiling = room_at_any_angle(tree, sides) + rounding_error
+
+  // A gap may be shared between the home angle's squares and the others, and a square's lead
+  // between its bounds and its angles. So this is four times what rounding can hide from one kind
+  // of cut.
+  (farthest, shorter_side) = (cover.farthest().max_abs_component(), min(sides.x, sides.y))
+  spacing = F64.epsilon() * farthest / shorter_side
+  proof outweighs_turned_spacing(farthest, shorter_side, rounding_error)
+  Limits { cover, ceiling, rounding_error, resolution: 16.0 * rounding_error + 11.0 * spacing }
+}
+
+proof fn outweighs_turned_spacing(coordinate: F64, side: F64, error: Allowance) {
+  spec spacing = F64.epsilon() * coordinate
+  claim if 1e-20 <= coordinate <= 1e25 and 1e-100 <= side <= 1.0 {
+    16.0 * error + 11.0 * (spacing / side) >= spacing
+  }
+}
+
+// The outline's bounds have to hold the box's shorter side, and a circle round it the diagonal.
+// That settles a round pond at once, where every angle ties.
+fn room_at_any_angle(tree: EdgeTree, sides: Point) -> F64 {
+  bounds = tree.outline_bounds
+  var radius = 0.0
+  tree.each_near(bounds, (ring, edge) => {
+    if ring == outline_ring {
+      radius = max(radius, (edge.start - bounds.center()).length())
+    }
+  })
+
+  room = bounds.size() / 2.0
+  min(min(room.x, room.y) / min(sides.x, sides.y), radius / sides.length())
+}
+
 // The box is measured at the middle angle, and the edges that it meets there bound the whole span.
 fn Region.examine_turned(self, square: Rect, angles: Angles, to_beat: F64) -> Finding {
   claim if result.candidate is some(found) {
@@ -49,7 +88,7 @@ fn Region.swept_ceiling(self, square: Rect, angles: Angles, near: Edge, opposite
     pairs[index + 4] = vec2(to_near.1, to_opposite.1)
   }
 
-  best_compromise(pairs) + @rounding_error
+  best_compromise(pairs) + @limits.rounding_error
 }
 
 // The most that the smaller of x and y can be, in any weighted mean of the pairs. That's at one of
@@ -104,7 +143,7 @@ fn Region.overhang(
   // The corner's own coordinates round too, which matters far from the origin.
   corner = center + arm * size
   arc = size * arm.length() * swing
-  play = shift + arc + (corner - center - arm * size).length() + @rounding_error
+  play = shift + arc + (corner - center - arm * size).length() + @limits.rounding_error
   if @tree.contains(corner) or @tree.nearest(corner, Figure.circle).distance <= play { return none }
   cut: Cut = if arc > arc_per_shift * shift { :angles } else { :bounds }
   Finding { ceiling: size, candidate: none, cut }
@@ -114,28 +153,5 @@ fn Region.overhang(
 // outside the polygon, only what's left of the square beyond the nearest edge has room for one.
 fn Region.ceiling_from_outside(self, square: Rect) -> F64 {
   radius = square.reach().length() - @tree.nearest(square.center(), Figure.circle).distance
-  radius / min(@figure.sides().x, @figure.sides().y) + @rounding_error
-}
-
-// The outline's bounds have to hold the box's shorter side, and a circle round it the diagonal.
-// That settles a round pond at once, where every angle ties.
-fn Region.ceiling_at_any_angle(self) -> F64 {
-  bounds = @tree.outline_bounds
-  var radius = 0.0
-  @tree.each_near(bounds, (ring, edge) => {
-    if ring == outline_ring {
-      radius = max(radius, (edge.start - bounds.center()).length())
-    }
-  })
-
-  (room, sides) = (bounds.size() / 2.0, @figure.sides())
-  min(min(room.x, room.y) / min(sides.x, sides.y), radius / sides.length()) + @rounding_error
-}
-
-// A gap may be shared between the home angle's squares and the others, and a square's lead between
-// its bounds and its angles. So this is four times what rounding can hide from one kind of cut.
-fn Region.turned_resolution(self) -> F64 {
-  farthest = @cover().farthest().max_abs_component()
-  spacing = F64.epsilon() * farthest / min(@figure.sides().x, @figure.sides().y)
-  16.0 * @rounding_error + 11.0 * spacing
+  radius / min(@figure.sides().x, @figure.sides().y) + @limits.rounding_error
 }
