@@ -1,9 +1,10 @@
 // An index of a polygon's edges, so that a question about one point only reads a few of them.
 // It leaves out any hole that lies clear of the outline's bounds.
 
+import ./bounds_tree { BoundsTree, Group }
 import ./figure { Measure }
 import ./plane { Edge, Point, Rect, are_in_range }
-import ./polygon { Place, Polygon, edge_from, is_surrounded }
+import ./polygon { Location, Polygon, edge_from, is_surrounded }
 
 const edges_per_run = 8
 
@@ -13,25 +14,29 @@ pub const outline_ring = 0
 pub type EdgeTree {
   pub readonly outline_bounds: Rect,
   edges: List<Edge>,
-  runs: List<Run>,
-  // A binary tree over the runs' bounds. Node 1 is the root, node n's children are 2n and 2n + 1,
-  // and the leaves are the second half of the list.
-  nodes: List<Rect>,
   // Each ring, by its number.
   rings: List<Ring>,
-  // The same kind of tree, over the runs in the order of `edges`. So a node whose runs are all of
-  // one ring bounds an unbroken chain of its edges.
-  chains: List<Rect>,
-  // The holes' numbers, with neighbors together, and a tree over their bounds.
-  holes: List<Size>,
-  hole_nodes: List<Rect>,
+  // The runs in the order of `edges`. So a node whose runs are all of one ring bounds an unbroken
+  // chain of its edges.
+  chains: BoundsTree<Run>,
+  // The same runs with neighbors together, whichever rings they're from. An outline's runs already
+  // keep neighbors together, so it's only built if there are holes.
+  regrouped: BoundsTree<Run>?,
+  // The holes' numbers, with neighbors together.
+  holes: BoundsTree<Size>,
 }
 
 // A few edges that follow each other round one ring, and so lie close together.
 data Run { ring: Size, first: Size, end: Size, bounds: Rect }
 
-// Its edges are from `first` to `end`, and its runs start at `first_leaf` of the chains' leaves.
-data Ring { first: Size = 0, end: Size = 0, first_leaf: Size = 0, bounds: Rect = Rect.empty() }
+// Its edges are from `first` to `end`, and its runs from `first_run` to `end_run` of the chains.
+data Ring {
+  first: Size = 0,
+  end: Size = 0,
+  first_run: Size = 0,
+  end_run: Size = 0,
+  bounds: Rect = Rect.empty(),
+}
 
 pub data Nearest { edge: Edge, distance: F64 }
 
@@ -73,13 +78,14 @@ pub fn EdgeTree.new(polygon: Polygon) -> EdgeTree {
 
   // Each edge is filed under its own ring's number, unless it's a stray hole's. Nothing else is.
   claim every ring: Size, edge: Edge {
-    is_filed(result.edges, result.runs, ring, edge) == is_edge_of(ring_at(polygon, ring), edge)
+    is_filed(result.edges, result.nearby().items, ring, edge)
+      == is_edge_of(ring_at(polygon, ring), edge)
   }
 
   var edges = List<Edge>(), runs = List<Run>()
   edges.reserve(polygon.outline.size + polygon.holes.sum(hole => hole.size))
   add_ring(edit edges, edit runs, outline_ring, polygon.outline)
-  (outline_bounds, outline_runs) = (Rect.around(polygon.outline), runs.size)
+  outline_bounds = Rect.around(polygon.outline)
   for index, hole in polygon.holes {
     invariant every ring: Size, edge: Edge {
       is_filed(edges, runs, ring, edge)
@@ -90,23 +96,26 @@ pub fn EdgeTree.new(polygon: Polygon) -> EdgeTree {
   }
 
   rings = rings_of(runs, polygon.holes.size + 1)
-  chains = build_nodes(runs, run => run.bounds)
+  var regrouped: BoundsTree<Run>? = none, hole_order = List<Size>()
+  if runs.last()?.ring != outline_ring {
+    sorted = in_curve_order(runs, outline_bounds)
+    hole_order = holes_among(sorted, rings)
+    regrouped = BoundsTree.new(sorted, run => run.bounds)
+  }
 
-  // An outline's runs are already in an order that keeps neighbors together, but holes needn't be.
-  if runs.size > outline_runs { runs = in_curve_order(runs, outline_bounds) }
-  nodes = build_nodes(runs, run => run.bounds)
-  holes = holes_in_order(runs, rings)
-  hole_nodes = build_nodes(holes, hole => rings[hole].bounds)
-  EdgeTree { outline_bounds, edges, runs, nodes, rings, chains, holes, hole_nodes }
+  chains = BoundsTree.new(runs, run => run.bounds)
+  holes = BoundsTree.new(hole_order, hole => rings[hole].bounds)
+  EdgeTree { outline_bounds, edges, rings, chains, regrouped, holes }
 }
 
-// The runs are still in the order of their edges. A ring that has none is left empty.
+// A ring that has no runs is left empty.
 fn rings_of(runs: [Run], count: Int) -> List<Ring> {
   var rings = List.filled(count, Ring {})
-  for leaf, run in runs {
+  for index, run in runs {
     edit ring = rings[run.ring]
-    if ring.first == ring.end { ring = Ring { first: run.first, first_leaf: leaf } }
+    if ring.first == ring.end { ring = Ring { first: run.first, first_run: index } }
     ring.end = run.end
+    ring.end_run = index + 1
     ring.bounds = ring.bounds.union(run.bounds)
   }
 
@@ -114,7 +123,7 @@ fn rings_of(runs: [Run], count: Int) -> List<Ring> {
 }
 
 // Each hole comes where its first run does.
-fn holes_in_order(runs: [Run], rings: [Ring]) -> List<Size> {
+fn holes_among(runs: [Run], rings: [Ring]) -> List<Size> {
   runs.filter_map(run => {
     if run.ring != outline_ring and run.first == rings[run.ring].first { run.ring } else { none }
   })
@@ -161,7 +170,7 @@ fn add_ring(edit edges: List<Edge>, edit runs: List<Run>, ring: Size, points: [P
   }
 }
 
-// The curve fills the area, and a run that's outside it counts as being on its border.
+// Sorts the runs along a curve that fills the area. One that's outside counts as on its border.
 fn in_curve_order(runs: [Run], area: Rect) -> List<Run> {
   claim every run in runs {
     any other in result { identical(run, other) }
@@ -194,24 +203,14 @@ fn hilbert_position(point: Point) -> Int {
   position
 }
 
-// The leaves are padded to a power of two with empty rectangles, which no question ever enters.
-fn build_nodes<T>(items: [T], area_of: fn(T) -> Rect) -> List<Rect> {
-  var leaves = 1
-  while leaves < items.size { leaves *= 2 }
-
-  var nodes = List.filled(2 * leaves, Rect.empty())
-  for index, item in items { nodes[leaves + index] = area_of(item) }
-  for node in reverse 1..leaves { nodes[node] = nodes[2 * node].union(nodes[2 * node + 1]) }
-  nodes
-}
-
-fn EdgeTree.run_at(self, node: Size) -> Run? { @runs.get(node - @nodes.size / 2) }
+// The tree to ask about what's near a point or an area.
+fn EdgeTree.nearby(self) -> read BoundsTree<Run> { @regrouped else @chains }
 
 // The bounds of the indexed rings, including any hole that sticks out of the outline.
-pub fn EdgeTree.bounds(self) -> Rect { @nodes[1] }
+pub fn EdgeTree.bounds(self) -> Rect { @nearby().bounds() }
 
 // The rings that have edges in the index.
-pub fn EdgeTree.ring_numbers(self) -> List<Size> { [outline_ring] + @holes }
+pub fn EdgeTree.ring_numbers(self) -> List<Size> { [outline_ring] + @holes.items }
 
 pub fn EdgeTree.edges_of(self, ring: Size) -> [Edge] {
   @edges[@rings[ring].first..@rings[ring].end]
@@ -219,19 +218,26 @@ pub fn EdgeTree.edges_of(self, ring: Size) -> [Edge] {
 
 pub fn EdgeTree.nearest(self, point: Point, figure: any Measure) -> Nearest {
   var best = Nearest { edge: @edges[0], distance: figure.distance_to_edge(point, @edges[0]) }
-  @find_nearer(1, point, figure, edit best)
+  find_nearer(@nearby(), @edges, bounds_tree.root, point, figure, edit best)
   best
 }
 
 // allow(deep-input): The tree is balanced, so its depth is the logarithm of its size.
-fn EdgeTree.find_nearer(self, node: Size, point: Point, figure: any Measure, edit best: Nearest) {
-  require node >= 1
+fn find_nearer(
+  tree: BoundsTree<Run>,
+  edges: [Edge],
+  node: Size,
+  point: Point,
+  figure: any Measure,
+  edit best: Nearest,
+) {
+  require node >= bounds_tree.root
 
   claim terminates
-  decreases @nodes.size - node
+  decreases tree.nodes.size - node
 
-  if @run_at(node) is some(run) {
-    for edge in @edges[run.first..run.end] {
+  if tree.item_at(node) is some(run) {
+    for edge in edges[run.first..run.end] {
       distance = figure.distance_to_edge(point, edge)
       if distance < best.distance { best = Nearest { edge, distance } }
     }
@@ -240,49 +246,30 @@ fn EdgeTree.find_nearer(self, node: Size, point: Point, figure: any Measure, edi
   }
 
   // The nearer child goes first, since what it finds often rules out the other.
-  left = figure.distance_to_rect(point, @nodes[2 * node])
-  right = figure.distance_to_rect(point, @nodes[2 * node + 1])
+  left = figure.distance_to_rect(point, tree.nodes[2 * node])
+  right = figure.distance_to_rect(point, tree.nodes[2 * node + 1])
   (nearer, near, far) = if right < left { (1, right, left) } else { (0, left, right) }
-  if near < best.distance { @find_nearer(2 * node + nearer, point, figure, edit best) }
+  if near < best.distance {
+    find_nearer(tree, edges, 2 * node + nearer, point, figure, edit best)
+  }
+
   if far < best.distance {
-    @find_nearer(2 * node + 1 - nearer, point, figure, edit best)
+    find_nearer(tree, edges, 2 * node + 1 - nearer, point, figure, edit best)
   }
 }
 
 // Calls visit with a ring and one of its edges, for at least the edges that touch the area.
 pub fn EdgeTree.each_near(self, area: Rect, visit: fn(Size, Edge)) {
-  _ = all_leaves_near(@nodes, area, leaf => {
-    run = @runs[leaf]
+  _ = @nearby().all_near(area, run => {
     for edge in @edges[run.first..run.end] { visit(run.ring, edge) }
     true
   })
 }
 
-// Whether each leaf that touches the area passes a test. It stops at the first that doesn't.
-fn all_leaves_near(nodes: [Rect], area: Rect, passes: fn(Int) -> Bool) -> Bool {
-  var node = 1
-  loop {
-    if nodes[node].touches(area) {
-      if node < nodes.size / 2 {
-        node *= 2
-        continue
-      }
-
-      if not passes(node - nodes.size / 2) { return false }
-    }
-
-    // Climb out of the subtrees that are finished, and go on to the next one.
-    while node % 2 == 1 { node /= 2 }
-    if node == 0 { return true }
-    node += 1
-  }
-}
-
 // Gives the same answer as the polygon's own `contains`.
 pub fn EdgeTree.contains(self, point: Point) -> Bool {
-  all_leaves_near(@hole_nodes, Rect { low: point, high: point }, leaf => {
-    @locate(point, @holes[leaf]) == :outside
-  }) and @locate(point, outline_ring) == :inside
+  @holes.all_near(Rect { low: point, high: point }, hole => @locate(point, hole) == :outside)
+    and @locate(point, outline_ring) == :inside
 }
 
 // Says where a point is, by one ring alone.
@@ -290,18 +277,13 @@ pub fn EdgeTree.contains(self, point: Point) -> Bool {
 // It casts a ray to the right, but only opens the chains whose bounds hold the point. One that's
 // wholly to the right is crossed an odd number of times just when its ends are on opposite sides
 // of the ray. So the cost doesn't grow with how many edges the ray crosses.
-pub fn EdgeTree.locate(self, point: Point, number: Size) -> Place {
+pub fn EdgeTree.locate(self, point: Point, number: Size) -> Location {
   (ring, spot) = (@rings[number], Rect { low: point, high: point })
-  var first = ring.first, leaf = @chains.size / 2 + ring.first_leaf, is_inside = false
-  while first < ring.end {
-    // Take the longest chain that starts here, stays in the ring and is clear of the point.
-    runs_left = (ring.end - first).ceil_div(edges_per_run)
-    var height = min(leaf.trailing_zeros(), runs_left.bit_width() - 1)
-    while height > 0 and @chains[leaf >> height].touches(spot) { height -= 1 }
-
-    (bounds, end) = (@chains[leaf >> height], min(first + (edges_per_run << height), ring.end))
+  var next_run = ring.first_run, is_inside = false
+  while next_run < ring.end_run {
+    Group { count, bounds } = @chains.group_clear_of(spot, next_run, ring.end_run)
     if bounds.touches(spot) {
-      for edge in @edges[first..end] {
+      for edge in @chain_from(next_run, count) {
         match edge.hit_by_ray(point) {
           :misses => {}
           :crosses => is_inside = not is_inside
@@ -309,13 +291,18 @@ pub fn EdgeTree.locate(self, point: Point, number: Size) -> Place {
         }
       }
     } else if bounds.low.y <= point.y < bounds.high.y and bounds.low.x > point.x {
-      chord = Edge { start: @edges[first].start, end: @edges[end - 1].end }
+      chain = @chain_from(next_run, count)
+      chord = Edge { start: chain[0].start, end: chain[chain.size - 1].end }
       if chord.spans_level(point.y) { is_inside = not is_inside }
     }
 
-    first = end
-    leaf += 1 << height
+    next_run += count
   }
 
   if is_inside { :inside } else { :outside }
+}
+
+// The edges of some runs that follow each other.
+inline fn EdgeTree.chain_from(self, first_run: Size, count: Size) -> [Edge] {
+  @edges[@chains.items[first_run].first..@chains.items[first_run + count - 1].end]
 }

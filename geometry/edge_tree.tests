@@ -115,12 +115,12 @@ test "holes that come in no order are still indexed by where they are" {
   tree = EdgeTree.new(sieve(edit rng))
 
   // Sixteen neighbors in the list span about 8 units. Sixteen at random would span nearly 64.
-  expect tree.nodes[128..192].sum(node => node.span()) / 64.0 < 12.0
+  expect tree.nearby().nodes[128..192].sum(node => node.span()) / 64.0 < 12.0
 }
 
 // A question about a point has to enter at least these. A sieve's tree has 12 levels.
 fn EdgeTree.nodes_over(self, point: Point) -> Size {
-  @nodes.count(node => node.touches(Rect { low: point, high: point }))
+  @nearby().nodes.count(node => node.touches(Rect { low: point, high: point }))
 }
 
 test "a hole with one vertex at the origin doesn't spoil the index of a field that's far from it" {

@@ -16,7 +16,7 @@ import vectors { vec2 }
 import ./edge_tree { EdgeTree, outline_ring }
 import ./figure { negligible_length }
 import ./plane { Edge, Point, Rect }
-import ./polygon { Place }
+import ./polygon { Location }
 
 // How many crossings the bands may read before the trapezoids take over. It only affects the time,
 // and which point is found.

@@ -6,7 +6,7 @@ import ./plane { Edge, Point }
 // repeat its first point at the end.
 pub data Polygon { outline: List<Point>, holes: List<List<Point>> = [] }
 
-pub type Place = inside | on_ring | outside
+pub type Location = inside | on_ring | outside
 
 // Whether the point is strictly inside the outline and strictly outside every hole. Where a ring
 // crosses itself, the parts that it goes round an even number of times are outside it.
@@ -33,7 +33,7 @@ pub fn edge_from(ring: [Point], vertex: Size) -> Edge {
   Edge { start: ring[vertex], end: ring[if vertex + 1 < ring.size { vertex + 1 } else { 0 }] }
 }
 
-fn locate(point: Point, ring: [Point]) -> Place {
+fn locate(point: Point, ring: [Point]) -> Location {
   claim if result == :inside { is_surrounded(point, ring) }
 
   var is_inside = false

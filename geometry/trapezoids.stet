@@ -68,7 +68,7 @@ fn piece_of(tree: EdgeTree, area: Trapezoid, edges: [RingEdge]) -> Piece? {
     if edges.get(index + 1)?.ring == item.ring or kept.last()?.ring == item.ring { continue }
 
     // In a trapezoid that's only rounding, the center may be on the ring, which shows nothing.
-    wrong_side: Place = if item.ring == outline_ring { :outside } else { :inside }
+    wrong_side: Location = if item.ring == outline_ring { :outside } else { :inside }
     if tree.locate(center, item.ring) == wrong_side { return none }
   }
 
