@@ -106,7 +106,9 @@ test "the bands find a point in every tangle that has room, at any scale" (seed:
   for _ in 0..10 {
     (scale, offset) = samples.any_placing(edit rng)
     polygon = samples.moved(samples.crowded(edit rng), scale, offset)
-    if find_point_in_bands(EdgeTree.new(polygon)) is some(point) {
+    tree = EdgeTree.new(polygon)
+    var bands = Bands.new(tree)
+    if bands.try_all(tree) is some(point) {
       expect exact.is_strictly_inside(polygon, point)
     } else {
       expect cells.roomy_point(polygon) is none
@@ -209,4 +211,16 @@ test "a polygon with an inside halfway up keeps the bands' point, however long t
   tree = EdgeTree.new(polygon)
   expect find_point(tree) == vec2(205.5, 99.5)
   expect find_point(tree) != find_point_in_trapezoids(tree)
+}
+
+test "a line has some inside if any piece between its obstacles does" {
+  (obstacle, has_inside) = each(
+    (ring([(5, 5)]), true),
+    (ring([(0, 5), (9, 5)]), true),
+    (ring([(1, 5), (10, 5)]), true),
+    (ring([(0, 5), (4, 5), (10, 5)]), false),
+    (rectangle(-1, 4, 11, 6), false),
+  )
+  tree = EdgeTree.new(Polygon { outline: rectangle(0, 0, 10, 10), holes: [obstacle] })
+  expect has_inside_on_line(tree, 5) == has_inside
 }
