@@ -2,21 +2,18 @@
 
 part of deepest
 
-data Placing { spot: Spot, angle: F64 }
-
-fn find_spot(
+fn find_best(
   shape: [Polygon],
   figure: Figure,
   range: Angles,
   tolerance: F64,
   budget: Int,
   prefer_middle: Bool,
-) -> Placing fails Problem {
+) -> search.Outcome fails Problem {
   proved require figure.is_sound()
 
-  claim if succeeds { keeps_promises(result.spot, shape, tolerance, budget) }
   claim if succeeds {
-    identical(vec2(result.spot.width, result.spot.height), figure.extent(result.spot.clearance))
+    keeps_promises(Spot.of(result, figure), shape, tolerance, budget)
   }
 
   claim before search.run(regions, allowed, _, _) {
@@ -25,34 +22,54 @@ fn find_spot(
 
   claim if fails problem { is_true_of(problem, shape, figure, range, tolerance, budget) }
   claim never fails :bad_proportions
-  claim if succeeds { Region.examine.calls.size == result.spot.squares_examined }
+  claim if succeeds { Region.examine.calls.size == result.squares_examined }
   claim if succeeds {
     any search.run(regions, _, _, _) returned found {
-      follows(result.spot, found, regions, shape, tolerance, prefer_middle)
-        and identical(result.angle, found.best.angle)
-        and (result.angle == range.home() or result.spot.clearance > found.home.ceiling())
+      follows(Spot.of(result, figure), found, regions, shape, tolerance, prefer_middle)
+        and identical(result.best.angle, found.best.angle)
+        and (result.best.angle == range.home() or result.best.clearance > found.home.ceiling())
     }
   }
 
   // Any other answer is the one that was measured at the middle, with the caller's own settings.
   claim if succeeds {
-    (any search.run returned found { reports(result.spot, found) })
-      or any middle.prefer returned moved { reports(result.spot, moved) }
+    (any search.run returned found { identical(result, found) })
+      or any middle.move_to returned moved { identical(result, moved) }
   }
 
-  claim before middle.prefer(found, region, _, allowed_loss, limit) {
+  claim before middle.move_to(found, region, _, allowed_loss, limit) {
     region.is_from(shape, figure, range)
       and identical(allowed_loss, tolerance)
       and limit == budget
       and any search.run returned outcome { identical(outcome, found) }
   }
 
-  claim if succeeds { range.holds(result.angle) }
+  claim if succeeds { range.holds(result.best.angle) }
   claim never fails :bad_angles
 
-  if tolerance.is_nan() or tolerance < 0.0 { fail :bad_tolerance }
-  if budget < 0 { fail :bad_budget }
-  if first_bad_point(shape) is some(vertex) { fail :bad_point(vertex) }
+  check_input(shape, tolerance, budget)
+  regions = regions_of(shape, figure, range)
+  if regions.is_empty() { fail :no_interior }
+
+  var outcome = search.run(regions, range, tolerance, budget)
+  if prefer_middle {
+    spec found = outcome
+    outcome = middle.prefer(outcome, regions, shape, tolerance, budget)
+
+    // Any other ending of the search's would still be true, unless the gap had grown.
+    prove outcome.ending != :widened_by_move
+      or (found.ending != :out_of_budget and outcome.gap > found.gap)
+  }
+
+  check_anchor(shape, outcome.best)
+  outcome
+}
+
+// A polygon with no inside is passed over.
+fn regions_of(shape: [Polygon], figure: Figure, range: Angles) -> List<Region> {
+  claim if figure.is_sound() and every polygon in shape { has_sound_points(polygon) } {
+    are_regions_of(result, shape, figure, range)
+  }
 
   var regions = List<Region>()
   for index in 0..shape.size {
@@ -66,29 +83,23 @@ fn find_spot(
     if Region.of(shape, index, figure, range) is some(region) { regions.push(region) }
   }
 
-  if regions.is_empty() { fail :no_interior }
-  var outcome = search.run(regions, range, tolerance, budget)
-  winner = outcome.best.polygon
-  if prefer_middle and centroid.of(shape[winner].outline) is some(center) {
-    region = regions.first_where(listed => listed.polygon == winner)
-      else panic("the best spot is in one of the regions")
-    spec found = outcome
-    outcome = middle.prefer(outcome, region, center, tolerance, budget)
+  regions
+}
 
-    // Any other ending of the search's would still be true, unless the gap had grown.
-    prove outcome.ending != :widened_by_move
-      or (found.ending != :out_of_budget and outcome.gap > found.gap)
-  }
-
-  best = outcome.best
-
-  // The search asked its index, and this asks the caller's own polygon.
+// The search asked its index, and this asks the caller's own polygon.
+fn check_anchor(shape: [Polygon], best: Candidate) {
   if not shape[best.polygon].contains(best.anchor) {
     panic("the edge tree and the polygon disagree")
   }
+}
 
+fn Spot.of(outcome: search.Outcome, figure: Figure) -> Spot {
+  claim identical(vec2(result.width, result.height), figure.extent(result.clearance))
+  claim reports(result, outcome) and result.squares_examined == outcome.squares_examined
+
+  best = outcome.best
   extent = figure.extent(best.clearance)
-  spot = Spot {
+  Spot {
     anchor: best.anchor,
     polygon: best.polygon,
     clearance: best.clearance,
@@ -98,6 +109,20 @@ fn find_spot(
     squares_examined: outcome.squares_examined,
     ending: outcome.ending,
   }
+}
 
-  Placing { spot, angle: best.angle }
+fn TurnedSpot.of(outcome: search.Outcome, sides: Point) -> TurnedSpot {
+  (spot, angle) = (Spot.of(outcome, :box(sides)), outcome.best.angle)
+  TurnedSpot {
+    anchor: spot.anchor,
+    polygon: spot.polygon,
+    clearance: spot.clearance,
+    width: spot.width,
+    height: spot.height,
+    gap: spot.gap,
+    squares_examined: spot.squares_examined,
+    ending: spot.ending,
+    angle,
+    corners: TurnedBox.new(sides, angle).corners(spot.anchor, spot.clearance),
+  }
 }

@@ -16,7 +16,7 @@ import ./geometry/plane { are_in_range, is_in_range, max_magnitude }
 import ./geometry/polygon as polygons
 import ./geometry/turned { TurnedBox }
 import ./search/middle
-import ./search/region { Region }
+import ./search/region { Candidate, Region }
 import ./search/search
 
 // It has an `x` and a `y`, and is the same type as `vectors.vec2` makes.
@@ -122,7 +122,7 @@ pub fn largest_circle(
   claim never fails :bad_proportions
   claim never fails :bad_angles
 
-  find_spot(shape, :circle, level, tolerance, budget, prefer_middle).spot
+  Spot.of(find_best(shape, :circle, level, tolerance, budget, prefer_middle), :circle)
 }
 
 // Does the same for a box whose sides are parallel to the axes, and in the ratio `width` to
@@ -154,7 +154,8 @@ pub fn largest_box(
   claim (fails :bad_proportions) == not are_sound_proportions(width, height)
   claim never fails :bad_angles
 
-  find_spot(shape, :box(sides_of(width, height)), level, tolerance, budget, prefer_middle).spot
+  figure = Figure.box(sides_of(width, height))
+  Spot.of(find_best(shape, figure, level, tolerance, budget, prefer_middle), figure)
 }
 
 // Does the same for a box that may lie at any angle from `least_angle` to `greatest_angle`, in
@@ -205,17 +206,6 @@ pub fn largest_turned_box(
 
   sides = sides_of(width, height)
   range = Angles.between(least_angle, greatest_angle) else fail :bad_angles
-  Placing { spot, angle } = find_spot(shape, :box(sides), range, tolerance, budget, prefer_middle)
-  TurnedSpot {
-    anchor: spot.anchor,
-    polygon: spot.polygon,
-    clearance: spot.clearance,
-    width: spot.width,
-    height: spot.height,
-    gap: spot.gap,
-    squares_examined: spot.squares_examined,
-    ending: spot.ending,
-    angle,
-    corners: TurnedBox.new(sides, angle).corners(spot.anchor, spot.clearance),
-  }
+  outcome = find_best(shape, :box(sides), range, tolerance, budget, prefer_middle)
+  TurnedSpot.of(outcome, sides)
 }

@@ -10,6 +10,12 @@ fn sides_of(width: F64, height: F64) -> Point fails Problem {
   sides
 }
 
+fn check_input(shape: [Polygon], tolerance: F64, budget: Int) fails Problem {
+  if tolerance.is_nan() or tolerance < 0.0 { fail :bad_tolerance }
+  if budget < 0 { fail :bad_budget }
+  if first_bad_point(shape) is some(vertex) { fail :bad_point(vertex) }
+}
+
 fn first_bad_point(shape: [Polygon]) -> Vertex? {
   claim (result is none) == every polygon in shape { has_sound_points(polygon) }
   claim if result is some(vertex) {

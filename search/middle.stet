@@ -1,12 +1,32 @@
 // Moves a search's answer to the middle of its polygon, when that's about as good.
 
+import ../geometry/centroid
 import ../geometry/plane { Point }
+import ../geometry/polygon { Polygon }
 import ./region { Region }
 import ./search { Ending, Outcome }
 
+// Only the polygon that won is tried. Its middle is its outline's center of area, if it has one.
+pub fn prefer(
+  take found: Outcome,
+  regions: [Region],
+  shape: [Polygon],
+  tolerance: F64,
+  budget: Int,
+) -> Outcome {
+  proved require tolerance >= 0.0
+  proved require every region in regions { region.range.holds(found.best.angle) }
+
+  winner = found.best.polygon
+  middle = centroid.of(shape[winner].outline) else return found
+  region = regions.first_where(listed => listed.polygon == winner)
+    else panic("the best spot is in one of the regions")
+  move_to(found, region, middle, tolerance, budget)
+}
+
 // `region` is the one that won. The outcome is returned as it is, unless the middle is about as
 // good and a turned box would still earn its tilt there.
-pub fn prefer(
+pub fn move_to(
   take found: Outcome,
   region: Region,
   middle: Point,
