@@ -5,19 +5,15 @@
 2. The circle or box that I'm told about really fits there, at the width, height and angle that I'm given, and that angle is in my range.
 3. The gap and the ending are true of the spot that I'm given. No other spot, in any of my polygons and at any angle that I allow, beats it by more than the gap. A square is discarded only when it can't beat the best by more than the tolerance, so `:within_tolerance` means that the gap is within it. Precision is only blamed when the gap is down to rounding, and the search then stops spending my budget. I only get `:widened_by_move` when my anchor has moved to the middle.
 4. No more squares are examined than my budget allows. One budget covers the whole call, and each look at a square, for one angle or a span of angles, counts as one.
-5. A shape that has room inside gets an answer, however small the room and the budget, down to the limits on rounding. Bad input gets a refusal that says why.
+5. A shape that has room inside gets an answer, however small the room and the budget, down to the limits on thin and tiny polygons below. Bad input gets a refusal that says why.
 6. My label leaves the home angle, which is the allowed angle nearest to 0, only if that makes it larger than it could be anywhere at the home angle. That holds however the search ends.
 7. My answer only differs from what the search found if I ask for the middle. That costs me no more clearance than the tolerance plus the resolution of the polygon that won, and never changes the polygon, the angle or the count of squares.
 
 ## Other rules
-- A ring may run either way round, and may or may not repeat its first point.
 - Where a ring crosses itself, the parts that it goes round an even number of times are outside it.
 - Holes may overlap or stick out of the outline. A point in any hole is outside. A hole of one or two points is an obstacle with no area. A hole that lies wholly left of, right of, above or below its outline changes nothing, though its coordinates are still checked.
 - A polygon with no inside is passed over, and the gap doesn't speak for it. So is one whose inside is so thin that rounding hides it (narrower than about 2e-15 of its outline's largest coordinate), or one that's smaller than about 1e-153. The shape is refused only if every polygon is passed over.
 - If several things are wrong with a call, the first of these is blamed: the proportions, the angles, the tolerance, the budget, a point, and the lack of an inside.
-- Sizes are rounded down and the gap up, by about 4e-15 of the polygon's size (more for a long box) plus 2e-150. So a strip that's 4 wide gets a radius just under 2, and an anchor in a hairline sliver can have a clearance of 0.
-- A tolerance of 0 is allowed, and searches until the budget or the precision runs out. A polygon's resolution is at most about 2.1e-14 of its size plus 7e-16 of its largest coordinate plus 1e-149, times the ratio of a box's sides. The search ends `:out_of_precision` once the gap is within the resolution of the polygon that has the most promising square.
-- Unless a box's range is 0 to 0, turning adds rounding. Sizes are rounded down and bounds up by about 1e-14 of the polygon's size plus 4e-150, and the resolution is at most about 1.7e-13 of its size plus 2.6e-15 of its largest coordinate plus 7e-149. Both are multiplied by the ratio of the box's sides.
 - Each split examines four squares, which are quarters of a square or of its span of angles. A polygon's first square costs nothing, since its bound comes from the polygon's width and height.
 - The same call always gives the same answer.
 - Trying the middle costs nothing from the budget. The anchor moves there whenever rules 1, 6 and 7 allow it.

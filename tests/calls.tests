@@ -102,7 +102,7 @@ pub fn Call.resolution_of(self, polygon: Size) -> F64 {
   @resolution_for(bounds.span(), outline.low.abs().max(outline.high.abs()).max_abs_component())
 }
 
-// These are the figures that callers are given, and don't come from the code.
+// These are README.md's figures, and don't come from the code.
 pub fn Call.resolution_for(self, size: F64, largest_coordinate: F64) -> F64 {
   shorter_side = min(@sides().x, @sides().y)
   if @angles().is_level() {
