@@ -97,7 +97,8 @@ pub fn EdgeTree.new(polygon: Polygon) -> EdgeTree {
 
   rings = rings_of(runs, polygon.holes.size + 1)
   var regrouped: BoundsTree<Run>? = none, hole_order = List<Size>()
-  if runs.last()?.ring != outline_ring {
+  has_holes = runs.last()?.ring != outline_ring
+  if has_holes {
     sorted = in_curve_order(runs, outline_bounds)
     hole_order = holes_among(sorted, rings)
     regrouped = BoundsTree.new(sorted, run => run.bounds)
